@@ -1,0 +1,18 @@
+# Notes
+
+## Open questions
+- SPEC.md doesn't say how much space a shorter chain is worth. Here the caller sets the price, in
+  bytes for each difference that a read has to apply, and says how often each item is read.
+- SPEC.md doesn't say how far repairs may reach. Here a removal rewrites only the items that were
+  stored as differences from the removed one, though a new plan might be smaller.
+
+## Rules that always hold
+1. Every item leads back to a whole copy, within the depth limit and without a cycle.
+2. An item is stored as a difference only if I measured that pair, and the difference is smaller
+   than the whole item.
+3. The totals that I'm told are exact.
+4. Removing an item never strands another, even if I stop partway through the repairs.
+5. I'm only asked to measure a few likely pairs for each item, and no pair twice in one call.
+6. A popular item is near a whole copy: in a new plan, no item's reads cost more than its
+   difference saves.
+7. A removal that fails changes nothing.
