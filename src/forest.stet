@@ -1,0 +1,127 @@
+// Says how each item is stored, and keeps the rules that make that safe.
+//
+// The only changes are adding a leaf and removing one, and anything larger is made of those. So the
+// code that searches for a good plan can't produce a broken one.
+import ./sketch { Sketch }
+
+pub data Item {
+  name: Text,
+  // The bytes that it takes to store the item whole.
+  size: Size,
+  sketch: Sketch,
+  // How often the item is read, over any period that's the same for all of them.
+  reads: Size = 0,
+}
+
+pub data Delta { base: Text, size: Size }
+pub type Storage = whole | delta(Delta)
+
+pub data Node {
+  item: Item,
+  // Where the item was in the caller's list.
+  position: Size,
+  storage: Storage,
+  // How many deltas have to be applied to a whole copy to rebuild the item.
+  depth: Size,
+}
+
+pub fn Node.stored_size(self) -> Size {
+  claim result == if @storage is :delta(delta) { delta.size } else { @item.size }
+
+  match @storage {
+    :whole => @item.size
+    :delta(delta) => delta.size
+  }
+}
+
+pub type Forest {
+  pub readonly max_depth: Size,
+  pub readonly nodes: Map<Text, Node> = Map(),
+  pub readonly whole_size: Int = 0,
+  pub readonly stored_size: Int = 0,
+  // For each base, the items that are stored as deltas from it.
+  dependents: Map<Text, Set<Text>> = Map(),
+}
+  claim every name, node in @nodes { node.item.name == name and node.depth <= @max_depth }
+
+  // A delta's base is there, and is one step nearer to a whole copy, so there can't be a cycle.
+  claim every _, node in @nodes {
+    match node.storage {
+      :whole => node.depth == 0
+      :delta(delta) => @nodes.get(delta.base) is some(base) and node.depth == base.depth + 1
+    }
+  }
+
+  claim every _, node in @nodes {
+    if node.storage is :delta(delta) { delta.size < node.item.size }
+  }
+
+  claim every name, node in @nodes {
+    if node.storage is :delta(delta) {
+      @dependents.get(delta.base) is some(names) and names.has(name)
+    }
+  }
+
+  claim @whole_size == @nodes.values().sum(node => node.item.size)
+  claim @stored_size == @nodes.values().sum(node => node.stored_size())
+
+pub fn Forest.new(max_depth: Size) -> Forest { Forest { max_depth } }
+
+// Whether the rules allow the item to be added, stored this way.
+pub fn Forest.can_add(self, item: Item, storage: Storage) -> Bool {
+  if @nodes.has(item.name) or @whole_size.checked_add(item.size) is none { return false }
+  :delta(delta) = storage else return true
+  delta.size < item.size and @nodes.get(delta.base) is some(base) and base.depth < @max_depth
+}
+
+pub fn Forest.add_leaf(edit self, take item: Item, position: Size, take storage: Storage) {
+  require @can_add(item, storage)
+
+  var depth = 0
+  if storage is :delta(delta) {
+    depth = @nodes[delta.base].depth + 1
+    @dependents.get_or_insert(delta.base, Set()).add(item.name)
+  }
+
+  name = item.name
+  node = Node { item, position, storage, depth }
+  @whole_size += node.item.size
+  @stored_size += node.stored_size()
+  @nodes[name] = node
+}
+
+// Returns what to read to rebuild an item: a whole copy, and then each delta up to the item's own.
+pub fn Forest.chain(self, name: Str) -> List<Text>? {
+  claim terminates
+  claim (result is none) == (not @nodes.has(name))
+  claim if result is some(names) { @is_chain(names) and names[names.size - 1] == name }
+  claim if result is some(names) { names.size - 1 == @nodes[name].depth <= @max_depth }
+
+  depth = (try @nodes.get(name)).depth
+  var names = List<Text>.filled(depth + 1, name)
+  for at in reverse 0..depth {
+    invariant names.size == depth + 1 and names[depth] == name
+    invariant every i in at..=depth { @nodes.get(names[i]) is some(node) and node.depth == i }
+    invariant every i in at..depth { @is_based_on(names[i + 1], names[i]) }
+
+    :delta(delta) = @nodes[names[at + 1]].storage else panic("only a whole copy has depth 0")
+    names[at] = delta.base
+  }
+
+  names
+}
+
+pub spec fn Forest.is_based_on(self, name: Text, base: Text) -> Bool {
+  @nodes.get(name) is some(node) and node.storage is :delta(delta) and delta.base == base
+}
+
+// The first item is whole, each of the others is a delta from the one before, and none comes twice.
+pub spec fn Forest.is_chain(self, names: [Text]) -> Bool {
+  names.size > 0
+    and @nodes.get(names[0]) is some(first)
+    and first.storage is :whole
+    and (every i in 1..names.size { @is_based_on(names[i], names[i - 1]) })
+    and every j in 0..names.size {
+      every i in 0..j { names[i] != names[j] }
+    }
+}
