@@ -2,6 +2,53 @@
 
 pub module
 
+import ./src/forest { Forest, Node }
+import ./src/options as settings
+import ./src/planning
 import ./src/sketch
 
+pub type Delta = forest.Delta
+pub type Item = forest.Item
+pub type Measurement = planning.Measurement
+pub type Options = settings.Options
+pub type Problem = planning.Problem
 pub type Sketch = sketch.Sketch
+pub type Storage = forest.Storage
+
+// How one item is stored. The depth is the number of deltas that it takes to rebuild it.
+pub data Entry { name: Text, storage: Storage, depth: Size }
+
+pub type Plan { forest: Forest, pub readonly options: Options }
+  claim @forest.max_depth == @options.max_depth
+
+// Makes a plan from deltas that you've already measured. They may be of any pairs, in any order.
+// If a pair is there twice, the smaller size counts.
+pub fn plan_measured(
+  items: [Item],
+  measurements: [Measurement],
+  options: Options = Options {},
+) -> Plan fails Problem {
+  Plan { forest: planning.grow_forest(items, measurements, options), options }
+}
+
+pub fn Plan.get(self, name: Str) -> Entry? { entry_of(try @forest.nodes.get(name)) }
+
+// Lists every item, with each base before the items that depend on it.
+pub fn Plan.entries(self) -> List<Entry> {
+  @forest.names_by_depth().map(name => entry_of(@forest.nodes[name]))
+}
+
+// Returns what to read to rebuild an item: a whole copy, and then each delta up to the item's own.
+pub fn Plan.chain(self, name: Str) -> List<Text>? { @forest.chain(name) }
+
+// The bytes that the items would take if all were whole.
+pub fn Plan.whole_size(self) -> Int { @forest.whole_size }
+
+// The bytes that they take under this plan.
+pub fn Plan.stored_size(self) -> Int { @forest.stored_size }
+
+pub fn Plan.savings(self) -> Int { @forest.whole_size - @forest.stored_size }
+
+fn entry_of(node: Node) -> Entry {
+  Entry { name: node.item.name, storage: node.storage, depth: node.depth }
+}

@@ -90,6 +90,11 @@ pub fn Forest.add_leaf(edit self, take item: Item, position: Size, take storage:
   @nodes[name] = node
 }
 
+// Lists the items by depth, so that each base comes before its dependents, and then by position.
+pub fn Forest.names_by_depth(self) -> List<Text> {
+  @nodes.map((name, node) => (node.depth, node.position, copy name)).sorted().map(key => key.2)
+}
+
 // Returns what to read to rebuild an item: a whole copy, and then each delta up to the item's own.
 pub fn Forest.chain(self, name: Str) -> List<Text>? {
   claim terminates

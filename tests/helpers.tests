@@ -1,0 +1,52 @@
+import deltabase { Delta, Item, Measurement, Plan, Sketch, Storage }
+
+// An item with no content, for tests that supply their own measurements.
+pub fn blank(name: Str, size: Size = 100, reads: Size = 0) -> Item {
+  Item { name, size, sketch: Sketch.new(), reads }
+}
+
+pub fn delta_from(base: Str, size: Size) -> Storage { :delta(Delta { base, size }) }
+
+// Follows the links back to a whole copy, as a store would. Returns none if an item is missing, or
+// if that takes more than max_depth steps, as a cycle does.
+pub fn walk(store: Map<Text, Storage>, name: Str, max_depth: Size) -> List<Text>? {
+  var chain: List<Text> = [name]
+  while (try store.get(chain[0])) is :delta(delta) {
+    if chain.size > min(max_depth, store.size) { return none }
+    chain.insert(0, delta.base)
+  }
+
+  chain
+}
+
+pub fn store_of(plan: Plan) -> Map<Text, Storage> {
+  Map.of(plan.entries(), entry => (entry.name, entry.storage))
+}
+
+// Checks all that a plan reports against the rules, and against totals that are added up afresh.
+pub fn expect_sound(plan: Plan, items: [Item], measurements: [Measurement]) {
+  store = store_of(plan)
+  expect plan.entries().size == items.size and plan.entries().map(entry => entry.depth).is_sorted()
+
+  sizes = Set.of(measurements)
+  var stored_size = 0
+  for item in items {
+    chain = walk(store, item.name, plan.options.max_depth) else panic("{item.name} is stranded")
+    entry = plan.get(item.name) else panic("{item.name} is missing")
+    expect plan.chain(item.name) == chain
+    expect entry.depth == chain.size - 1 and entry.storage == store[item.name]
+
+    match entry.storage {
+      :whole => stored_size += item.size
+      :delta(delta) => {
+        expect delta.size < item.size
+        expect sizes.has(Measurement { base: delta.base, target: item.name, size: delta.size })
+        stored_size += delta.size
+      }
+    }
+  }
+
+  expect plan.whole_size() == items.sum(item => item.size)
+  expect plan.stored_size() == stored_size
+  expect plan.savings() == plan.whole_size() - stored_size
+}
