@@ -11,6 +11,7 @@ pub type Delta = forest.Delta
 pub type Item = forest.Item
 pub type Measurement = planning.Measurement
 pub type Options = settings.Options
+pub type Pair = planning.Pair
 pub type Problem = planning.Problem
 pub type Sketch = sketch.Sketch
 pub type Storage = forest.Storage
@@ -20,6 +21,30 @@ pub data Entry { name: Text, storage: Storage, depth: Size }
 
 pub type Plan { forest: Forest, pub readonly options: Options }
   claim @forest.max_depth == @options.max_depth
+
+// Makes a plan. `measure(base, target)` is given two items' names, and returns the size of a delta
+// that turns the first into the second. It's only called for the pairs that `shortlist` returns.
+//
+// If you know which items are related, as with a history, list them in that order.
+pub fn plan<E>(
+  items: [Item],
+  measure: fn(Str, Str) -> Size fails E,
+  options: Options = Options {},
+) -> Plan fails E | Problem {
+  measurements = shortlist(items, options).map(pair => Measurement {
+    base: pair.base,
+    target: pair.target,
+    size: measure(pair.base, pair.target),
+  })
+
+  plan_measured(items, measurements, options)
+}
+
+// Returns the pairs that are worth measuring, grouped by target. Use it with `plan_measured` to
+// measure them in parallel or in batches.
+pub fn shortlist(items: [Item], options: Options = Options {}) -> List<Pair> fails Problem {
+  planning.likely_pairs(items, options)
+}
 
 // Makes a plan from deltas that you've already measured. They may be of any pairs, in any order.
 // If a pair is there twice, the smaller size counts.

@@ -4,6 +4,8 @@ pub data Options {
   // The bytes of storage that you'd give up to spare one read from applying one delta. With 0, a
   // plan is only made small.
   step_cost: Size = 100,
+  // The most bases that you'll be asked to measure for one item.
+  candidates: Size = 8,
 }
 
 // Returns what each step of an item's chain costs, in bytes. At the item's size, one step already

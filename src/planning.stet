@@ -2,6 +2,10 @@
 import ./forest { Delta, Forest, Item, Storage }
 import ./options { Options }
 import ./search { Choice, Member }
+import ./shortlist
+
+// A delta that's worth measuring: the one that turns `base` into `target`.
+pub data Pair { base: Str, target: Str }
 
 // The size in bytes of a delta that turns `base` into `target`.
 pub data Measurement { base: Str, target: Str, size: Size }
@@ -19,7 +23,7 @@ pub Problem is Shown {
 }
 
 // Returns each name's place in the list, or fails if the list can't be planned.
-pub fn index_items(items: [Item]) -> Map<Str, Size> fails Problem {
+fn index_items(items: [Item]) -> Map<Str, Size> fails Problem {
   var positions = Map<Str, Size>(), total = 0
   for position, item in items {
     if positions.put(item.name, position) is not none { fail :duplicate_name(item.name) }
@@ -27,6 +31,22 @@ pub fn index_items(items: [Item]) -> Map<Str, Size> fails Problem {
   }
 
   positions
+}
+
+pub fn likely_pairs(items: [Item], options: Options) -> List<Pair> fails Problem {
+  // A list that can't be planned is refused before the caller spends time on measuring it.
+  _ = index_items(items)
+
+  var pairs = List<Pair>()
+  if options.max_depth == 0 { return pairs }
+  weights = items.map(item => options.weight(item.reads, item.size))
+  for target, bases in shortlist.likely_bases(items, weights, options.candidates) {
+    for base in bases {
+      pairs.push(Pair { base: items[base].name, target: items[target].name })
+    }
+  }
+
+  pairs
 }
 
 pub fn grow_forest(items: [Item], measurements: [Measurement], options: Options) -> Forest

@@ -38,6 +38,8 @@ pub fn Sketch.add(edit self, piece: [u8]) {
   @rolling_hash = rolling
 }
 
+internal fn Sketch.bin(self, at: Size) -> u32 { @bins[at] }
+
 // Estimates the share of content that two items have in common, from 0 to 1. An empty item has
 // nothing in common with any other.
 pub simd fn Sketch.similarity(self, other: Sketch) -> F64 {

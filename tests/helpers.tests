@@ -1,4 +1,5 @@
 import deltabase { Delta, Item, Measurement, Plan, Sketch, Storage }
+import random
 
 // An item with no content, for tests that supply their own measurements.
 pub fn blank(name: Str, size: Size = 100, reads: Size = 0) -> Item {
@@ -49,4 +50,26 @@ pub fn expect_sound(plan: Plan, items: [Item], measurements: [Measurement]) {
   expect plan.whole_size() == items.sum(item => item.size)
   expect plan.stored_size() == stored_size
   expect plan.savings() == plan.whole_size() - stored_size
+}
+
+// Items whose content is made of blocks. A delta holds the blocks that its base doesn't have.
+pub data Corpus { items: List<Item> = [], blocks: Map<Text, Set<List<u8>>> = Map() }
+
+pub const block_size = 32
+
+// Adds drafts named "a0", "a1" and so on, each of which replaces one block of the one before.
+pub fn Corpus.add_history(edit self, prefix: Str, drafts: Size, block_count: Size, seed: Int) {
+  var rng = random.stream(seed, @items.size)
+  var blocks = List.filled_by(block_count, _ => rng.bytes(block_size))
+  for number in 0..drafts {
+    at = rng.below(block_count)
+    blocks[at] = rng.bytes(block_size)
+    content = blocks.flat_map(block => block)
+    @items.push(Item { name: "{prefix}{number}", size: content.size, sketch: Sketch.of(content) })
+    @blocks["{prefix}{number}"] = Set.of(blocks)
+  }
+}
+
+pub fn Corpus.delta_size(self, base: Str, target: Str) -> Size {
+  @blocks[target].count(block => not @blocks[base].has(block)) * block_size
 }
