@@ -5,6 +5,7 @@ pub module
 import ./src/forest { Forest, Node }
 import ./src/options as settings
 import ./src/planning
+import ./src/removal
 import ./src/sketch
 
 pub type Delta = forest.Delta
@@ -13,11 +14,16 @@ pub type Measurement = planning.Measurement
 pub type Options = settings.Options
 pub type Pair = planning.Pair
 pub type Problem = planning.Problem
+pub type Repair = forest.Repair
 pub type Sketch = sketch.Sketch
 pub type Storage = forest.Storage
 
 // How one item is stored. The depth is the number of deltas that it takes to rebuild it.
 pub data Entry { name: Text, storage: Storage, depth: Size }
+
+// What a store has to do to remove an item: make the repairs in order, and delete the item last.
+// `freed` is the fall in the stored size. It's negative if the repairs take more than the item did.
+pub data Removal { repairs: List<Repair>, freed: Int }
 
 pub type Plan { forest: Forest, pub readonly options: Options }
   claim @forest.max_depth == @options.max_depth
@@ -54,6 +60,17 @@ pub fn plan_measured(
   options: Options = Options {},
 ) -> Plan fails Problem {
   Plan { forest: planning.grow_forest(items, measurements, options), options }
+}
+
+// Takes an item out of the plan, and finds another way to store each item that was a delta from it.
+// `measure` is as for `plan`. If the call fails, the plan is as it was.
+pub fn Plan.remove<E>(edit self, name: Str, measure: fn(Str, Str) -> Size fails E) -> Removal
+    fails E | Problem {
+  if not @forest.nodes.has(name) { fail Problem.unknown_name(name) }
+  repairs = removal.find_repairs(@forest, name, @options, measure)
+  size_before = @forest.stored_size
+  @forest.remove(name, repairs)
+  Removal { repairs, freed: size_before - @forest.stored_size }
 }
 
 pub fn Plan.get(self, name: Str) -> Entry? { entry_of(try @forest.nodes.get(name)) }

@@ -16,6 +16,9 @@ pub data Item {
 pub data Delta { base: Text, size: Size }
 pub type Storage = whole | delta(Delta)
 
+// The new way to store an item whose base is being removed.
+pub data Repair { name: Text, storage: Storage }
+
 pub data Node {
   item: Item,
   // Where the item was in the caller's list.
@@ -23,6 +26,10 @@ pub data Node {
   storage: Storage,
   // How many deltas have to be applied to a whole copy to rebuild the item.
   depth: Size,
+}
+
+pub fn Node.base(self) -> Str? {
+  if @storage is :delta(delta) { delta.base } else { none }
 }
 
 pub fn Node.stored_size(self) -> Size {
@@ -88,6 +95,56 @@ pub fn Forest.add_leaf(edit self, take item: Item, position: Size, take storage:
   @whole_size += node.item.size
   @stored_size += node.stored_size()
   @nodes[name] = node
+}
+
+fn Forest.remove_leaf(edit self, name: Str) -> Node {
+  require @nodes.has(name) and not @has_dependents(name)
+
+  node = @nodes.swap_remove(name) else panic("it was just found")
+  @dependents.swap_remove(name)
+  if node.storage is :delta(delta) and edit @dependents.get(delta.base) is some(names) {
+    _ = names.swap_remove(name)
+  }
+
+  @whole_size -= node.item.size
+  @stored_size -= node.stored_size()
+  node
+}
+
+// Changes how one item is stored. Its descendants are taken off and put back, which renews their
+// depths. It panics if the change would break a rule.
+fn Forest.repair(edit self, repair: Repair) {
+  names = @subtree(repair.name)
+  var lifted = Map<Text, Node>()
+  for name in reverse names { lifted[name] = @remove_leaf(name) }
+
+  lifted[repair.name].storage = repair.storage
+  for name in names {
+    Node { item, position, storage, .. } = lifted.swap_remove(name) else panic("it was lifted")
+    @add_leaf(item, position, storage)
+  }
+}
+
+// Makes the repairs in order and then removes the item, just as a store will. So the rules hold
+// after each step. It panics if the repairs leave the item with a dependent.
+pub fn Forest.remove(edit self, name: Str, repairs: [Repair]) {
+  for repair in repairs { @repair(repair) }
+  _ = @remove_leaf(name)
+}
+
+fn Forest.has_dependents(self, name: Str) -> Bool {
+  @dependents.get(name) is some(names) and not names.is_empty()
+}
+
+// Lists an item and all that need it, with each base before its dependents.
+pub fn Forest.subtree(self, name: Str) -> List<Text> {
+  var names: List<Text> = [name], at = 0
+  while at < names.size {
+    if @dependents.get(names[at]) is some(dependents) { names.append(dependents.keys()) }
+    at += 1
+  }
+
+  names
 }
 
 // Lists the items by depth, so that each base comes before its dependents, and then by position.

@@ -52,19 +52,35 @@ pub fn likely_pairs(items: [Item], options: Options) -> List<Pair> fails Problem
 pub fn grow_forest(items: [Item], measurements: [Measurement], options: Options) -> Forest
     fails Problem {
   var forest = Forest.new(options.max_depth)
-  for decision in search.choose_bases(
-    members_for(items, measurements, options),
-    options.max_depth,
-  ) {
+  for (index, storage) in choose_storage(items, measurements, Set(), options) {
+    forest.add_leaf(items[index], index, storage)
+  }
+
+  forest
+}
+
+// Returns each item's index and how to store it, with every base before the items that use it. A
+// pinned item keeps its only measured delta, or stays whole if it has none.
+pub fn choose_storage(
+  items: [Item],
+  measurements: [Measurement],
+  pinned: Set<Size>,
+  options: Options,
+) -> List<(Size, Storage)> fails Problem {
+  var members = members_for(items, measurements, options)
+  for index in pinned { members[index].is_pinned = true }
+
+  var chosen = List<(Size, Storage)>()
+  for decision in search.choose_bases(members, options.max_depth) {
     storage: Storage = match decision.choice {
       none => :whole
       some(choice) => :delta(Delta { base: items[choice.base].name, size: choice.size })
     }
 
-    forest.add_leaf(items[decision.member], decision.member, storage)
+    chosen.push((decision.member, storage))
   }
 
-  forest
+  chosen
 }
 
 fn members_for(items: [Item], measurements: [Measurement], options: Options) -> List<Member>

@@ -229,7 +229,8 @@ fn Search.apply(edit self, move: Move, lifts: [Lift]) {
 // Works out every load and height exactly.
 fn Search.recount(edit self) {
   for index, member in @members {
-    @places[index].load = member.weight + @toll
+    // A toll on pinned members would push the subtrees that hold them out of their stars.
+    @places[index].load = member.weight + if member.is_pinned { 0 } else { @toll }
     @places[index].heights = Heights {}
   }
 

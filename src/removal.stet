@@ -1,0 +1,66 @@
+// Finds new bases for the orphans of a removal, which are the items that were deltas from the
+// removed one. It plans that item's family again, with all but the orphans pinned.
+import ./forest { Forest, Item, Node, Repair }
+import ./options { Options }
+import ./planning { Measurement }
+import ./shortlist
+
+// Returns a repair for each orphan, in an order that keeps every item readable throughout.
+pub fn find_repairs<E>(
+  forest: Forest,
+  removed: Str,
+  options: Options,
+  measure: fn(Str, Str) -> Size fails E,
+) -> List<Repair> fails E {
+  descendants = forest.subtree(removed)[1..].map(name => forest.nodes[name])
+  if descendants.is_empty() { return [] }
+  chain = forest.chain(removed) else panic("the removed item is in the forest")
+  ancestors = chain[..chain.size - 1].map(name => forest.nodes[name])
+
+  // Only the ancestors and the orphans are offered as bases. They're enough to keep every chain
+  // as short as it was, and a deeper item could only make one longer.
+  near = (ancestors + descendants.filter(node => node.base() == removed)).sorted_by(
+    node => node.position
+  )
+  family = near + descendants.filter(node => node.base() != removed)
+  items = family.map(node => node.item)
+  bases = bases_to_measure(items[..near.size], forest.nodes[removed], options)
+
+  var measurements = List<Measurement>(), pinned = Set<Size>()
+  for index, node in family {
+    target = items[index].name[..]
+    if node.base() == removed {
+      for at in bases[index] {
+        base = items[at].name[..]
+        measurements.push(Measurement { base, target, size: measure(base, target) })
+      }
+    } else {
+      pinned.add(index)
+      if node.storage is :delta(delta) {
+        measurements.push(Measurement { base: delta.base, target, size: delta.size })
+      }
+    }
+  }
+
+  chosen = planning.choose_storage(items, measurements, pinned, options) catch problem {
+    panic("a part of a plan can always be planned: {problem}")
+  }
+
+  chosen
+    .filter(((index, _)) => not pinned.has(index))
+    .map(((index, storage)) => Repair { name: items[index].name, storage })
+}
+
+// The removed item's own base gets a place on every shortlist, whatever the sketches say, since it
+// leaves room for any orphan's descendants.
+fn bases_to_measure(items: [Item], removed: Node, options: Options) -> List<List<Size>> {
+  weights = items.map(item => options.weight(item.reads, item.size))
+  old_base = items.find_where(item => removed.base() == item.name)
+  if old_base is some(at) and options.candidates > 0 {
+    var bases = shortlist.likely_bases(items, weights, options.candidates - 1)
+    for edit list in bases { _ = list.push_unique(at) }
+    return bases
+  }
+
+  shortlist.likely_bases(items, weights, options.candidates)
+}

@@ -1,0 +1,111 @@
+import deltabase { Measurement, Options, Plan, Removal, Repair, plan_measured }
+import random
+import ./helpers { Corpus, blank, delta_from, expect_sound, store_of, walk }
+
+data Offline {}
+
+// d is a delta from c, which is a delta from b, which is a delta from a.
+fn line_of_four() -> Plan {
+  items = ["a", "b", "c", "d"].map(name => blank(name))
+  links = [("a", "b"), ("b", "c"), ("c", "d")]
+  plan_measured(items, links.map(((base, target)) => Measurement { base, target, size: 10 }))
+}
+
+test "a leaf needs no repairs and no measuring" {
+  var plan = line_of_four()
+  expect plan.remove("d", (_, _) => panic("measured")) == Removal { repairs: [], freed: 10 }
+  expect plan.get("d") is none and plan.whole_size() == 300
+}
+
+test "an orphan moves to the removed item's base, and its descendants move up with it" {
+  var plan = line_of_four()
+  removal = plan.remove("b", (_, _) => 15)
+  expect removal
+    == Removal { repairs: [Repair { name: "c", storage: delta_from("a", 15) }], freed: 5 }
+  expect plan.chain("d") == ["a", "c", "d"]
+}
+
+test "an orphan becomes whole if no delta is smaller, even though the store grows" {
+  var plan = line_of_four()
+  removal = plan.remove("b", (_, _) => 100)
+  expect removal == Removal { repairs: [Repair { name: "c", storage: :whole }], freed: -80 }
+}
+
+test "when a whole copy goes, one orphan takes its place and the others use it" {
+  var corpus = Corpus {}
+  corpus.add_history("a", 30, 300, 1)
+  var plan =
+    deltabase.plan(corpus.items, (a, b) => corpus.delta_size(a, b), Options { max_depth: 2 })
+  removal = plan.remove(plan.entries()[0].name, (a, b) => corpus.delta_size(a, b))
+  expect removal.repairs.size > 1 and removal.repairs[0].storage is :whole
+  expect plan.entries().count(entry => entry.depth == 0) == 1
+}
+
+test "a removal that fails changes nothing" {
+  var plan = line_of_four()
+  expect plan.remove("x", (_, _) => 1) fails :unknown_name("x")
+  expect plan.remove("b", (_, _) => fail Offline {}) fails Offline {}
+  expect plan.entries() == line_of_four().entries() and plan.stored_size() == 130
+}
+
+// A size that has nothing to do with the sketches, and is often too large to use.
+fn erratic_size(base: Str, target: Str) -> Size {
+  var rng = random.new(Int(base.bytes.sum()) * 1_000 + target.bytes.sum())
+  rng.below(300)
+}
+
+test "a store that follows the repairs can rebuild every item at every step" (
+  seed: Int,
+  max_depth: u8,
+  candidates: u8,
+  is_erratic: Bool,
+) {
+  var corpus = Corpus {}, rng = random.new(seed)
+  corpus.add_history("a", 16, 8, seed)
+  for edit item in corpus.items {
+    item.reads = if rng.chance(0.2) { rng.below(50) } else { 0 }
+  }
+
+  options = Options { max_depth: max_depth % 6, candidates: candidates % 9, step_cost: 1 }
+
+  var sizes = Map<(Text, Text), Size>()
+  for base in corpus.blocks.keys() {
+    for target in corpus.blocks.keys() {
+      sizes[(base, target)] = if is_erratic {
+        erratic_size(base, target)
+      } else {
+        corpus.delta_size(base, target)
+      }
+    }
+  }
+
+  measurements = sizes.keys()
+  all_sizes =
+    measurements.map(pair => Measurement { base: pair.0, target: pair.1, size: sizes[pair] })
+  var plan = deltabase.plan(corpus.items, (base, target) => sizes[(base, target)], options)
+  var store = store_of(plan), items = copy corpus.items
+  rng.shuffle(edit items)
+  while items.pop() is some(removed) {
+    size_before = plan.stored_size()
+    var asked = Set<(Text, Text)>()
+    removal = plan.remove(removed.name, (base, target) => {
+      expect asked.add((base, target)) and base != target
+      expect base != removed.name and store.has(base)
+      sizes[(base, target)]
+    })
+
+    orphans = store.filter((_, storage) => storage is :delta(delta) and delta.base == removed.name)
+    expect removal.repairs.map(repair => repair.name).sorted() == orphans.keys().sorted()
+    expect asked.all(pair => orphans.has(pair.1))
+    for repair in removal.repairs {
+      expect asked.count(pair => pair.1 == repair.name) <= options.candidates
+      if repair.storage is :delta(delta) { expect asked.has((delta.base, repair.name)) }
+      store[repair.name] = repair.storage
+      expect store.all((name, _) => walk(store, name, options.max_depth) is not none)
+    }
+
+    store.swap_remove(removed.name)
+    expect store == store_of(plan) and removal.freed == size_before - plan.stored_size()
+    expect_sound(plan, items, all_sizes)
+  }
+}
