@@ -2,6 +2,7 @@
 
 pub module
 
+import bytes { Bytes }
 import ./src/forest { Forest, Node }
 import ./src/options as settings
 import ./src/planning
@@ -80,6 +81,12 @@ pub fn Plan.entries(self) -> List<Entry> {
   @forest.names_by_depth().map(name => entry_of(@forest.nodes[name]))
 }
 
+// Returns the items that are still in the plan, in the order you gave them. To take in new items,
+// add them to this list and plan again.
+pub fn Plan.items(self) -> List<Item> {
+  @forest.nodes.values().sorted_by(node => node.position).map(node => node.item)
+}
+
 // Returns what to read to rebuild an item: a whole copy, and then each delta up to the item's own.
 pub fn Plan.chain(self, name: Str) -> List<Text>? { @forest.chain(name) }
 
@@ -93,4 +100,34 @@ pub fn Plan.savings(self) -> Int { @forest.whole_size - @forest.stored_size }
 
 fn entry_of(node: Node) -> Entry {
   Entry { name: node.item.name, storage: node.storage, depth: node.depth }
+}
+
+// Depths and totals aren't saved. Reading a plan builds it again, under the same rules as a new
+// one.
+data SavedPlan { options: Options, rows: List<SavedRow> }
+data SavedRow { item: Item, position: Size, storage: Storage }
+
+pub Plan is Bytes
+
+pub Plan is StandIn {
+  fn stand_in(self) -> SavedPlan {
+    rows = @forest.names_by_depth().map(name => {
+      node = @forest.nodes[name]
+      SavedRow { item: node.item, position: node.position, storage: node.storage }
+    })
+
+    SavedPlan { options: @options, rows }
+  }
+
+  rejection = "must give each item one valid way back to a whole copy"
+
+  fn from_stand_in(take saved: SavedPlan) -> Plan? {
+    var restored = Forest.new(saved.options.max_depth)
+    for row in saved.rows {
+      if not restored.can_add(row.item, row.storage) { return none }
+      restored.add_leaf(row.item, row.position, row.storage)
+    }
+
+    Plan { forest: restored, options: saved.options }
+  }
 }

@@ -3,6 +3,7 @@
 // This is MinHash with one hash function. Every run of 16 bytes is hashed into one of the bins, and
 // each bin keeps its smallest hash. Two items agree on a bin about as often as a run that's in
 // either of them is in both.
+import bytes { Bytes }
 import splitmix
 
 const bin_bits = 7
@@ -14,6 +15,9 @@ const shift_per_byte = 4
 const byte_hashes: List<u64> = List.filled_by(256, byte => splitmix.mix(u64(byte) + 1))
 
 pub type Sketch { bins: [u32; bin_count], rolling_hash: u64 }
+
+// Sketches are saved, so a change to the hashing would make old items look unlike new ones.
+pub Sketch is Bytes
 
 // Returns the sketch of an empty item, for content that will be added in pieces.
 pub fn Sketch.new() -> Sketch { Sketch { bins: [empty_bin; bin_count], rolling_hash: 0 } }
