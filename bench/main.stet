@@ -7,6 +7,7 @@ import deltabase { Item, Measurement, Options, Sketch }
 import random
 
 const block_size = 32
+const removals = 100
 
 type Corpus { items: List<Item> = [], blocks: List<List<u32>> = [], sketching: Duration = 0s }
 
@@ -60,7 +61,7 @@ fn main() -> u8 {
   })
 
   measured = Clock.monotonic()
-  plan = deltabase.plan_measured(corpus.items, measurements, options)
+  var plan = deltabase.plan_measured(corpus.items, measurements, options)
   planned = Clock.monotonic()
 
   // No plan beats one whole copy for each history and one block for each other draft.
@@ -72,6 +73,17 @@ fn main() -> u8 {
   )
   Console.print(
     "  sketch {corpus.sketching}, shortlist {shortlisted - start}, search {planned - measured}"
+  )
+
+  // The whole copies go first, since they have the largest families.
+  doomed = plan.entries().first_items(removals).map(entry => entry.name)
+  removing = Clock.monotonic()
+  for name in doomed {
+    _ = plan.remove(name, (base, target) => corpus.delta_size(base, target))
+  }
+
+  Console.print(
+    "  {doomed.size} removals {Clock.monotonic() - removing}, leaving {plan.stored_size()} bytes"
   )
   0
 }
