@@ -38,6 +38,10 @@ pub fn plan<E>(
   measure: fn(Str, Str) -> Size fails E,
   options: Options = Options {},
 ) -> Plan fails E | Problem {
+  claim if succeeds {
+    result.options == options and planning.holds_exactly(result.forest, items)
+  }
+
   measurements = shortlist(items, options).map(pair => Measurement {
     base: pair.base,
     target: pair.target,
@@ -60,6 +64,16 @@ pub fn plan_measured(
   measurements: [Measurement],
   options: Options = Options {},
 ) -> Plan fails Problem {
+  claim if succeeds {
+    result.options == options and planning.holds_exactly(result.forest, items)
+  }
+
+  claim if succeeds {
+    every name, node in result.forest.nodes {
+      planning.is_measured(node.storage, name, measurements)
+    }
+  }
+
   Plan { forest: planning.grow_forest(items, measurements, options), options }
 }
 
@@ -67,6 +81,25 @@ pub fn plan_measured(
 // `measure` is as for `plan`. If the call fails, the plan is as it was.
 pub fn Plan.remove<E>(edit self, name: Str, measure: fn(Str, Str) -> Size fails E) -> Removal
     fails E | Problem {
+  claim if fails { identical(self, old self) }
+  claim @options == old @options
+  claim if succeeds {
+    @get(name) is none and result.freed == (old self).stored_size() - @stored_size()
+  }
+
+  // Every other item stays, and the repairs are all that changes in how they're stored.
+  claim every other: Text {
+    other == name or @forest.item(other) == (old @forest).item(other)
+  }
+
+  claim if succeeds {
+    every other: Text {
+      other == name
+        or @get(other)?.storage
+          == forest.storage_after(result.repairs, other, (old self).get(other)?.storage)
+    }
+  }
+
   if not @forest.nodes.has(name) { fail Problem.unknown_name(name) }
   repairs = removal.find_repairs(@forest, name, @options, measure)
   size_before = @forest.stored_size
@@ -74,7 +107,12 @@ pub fn Plan.remove<E>(edit self, name: Str, measure: fn(Str, Str) -> Size fails 
   Removal { repairs, freed: size_before - @forest.stored_size }
 }
 
-pub fn Plan.get(self, name: Str) -> Entry? { entry_of(try @forest.nodes.get(name)) }
+pub fn Plan.get(self, name: Str) -> Entry? {
+  claim result?.storage == @forest.storage(name)
+  claim if result is some(entry) { entry.name == name and entry.depth <= @options.max_depth }
+
+  entry_of(try @forest.nodes.get(name))
+}
 
 // Lists every item, with each base before the items that depend on it.
 pub fn Plan.entries(self) -> List<Entry> {
@@ -88,15 +126,38 @@ pub fn Plan.items(self) -> List<Item> {
 }
 
 // Returns what to read to rebuild an item: a whole copy, and then each delta up to the item's own.
-pub fn Plan.chain(self, name: Str) -> List<Text>? { @forest.chain(name) }
+pub fn Plan.chain(self, name: Str) -> List<Text>? {
+  claim (result is none) == (@get(name) is none)
+  claim if result is some(names) { @forest.is_chain(names) and names.last() == name }
+  claim if result is some(names) {
+    @get(name)?.depth == names.size - 1 and names.size - 1 <= @options.max_depth
+  }
+
+  @forest.chain(name)
+}
 
 // The bytes that the items would take if all were whole.
-pub fn Plan.whole_size(self) -> Int { @forest.whole_size }
+pub fn Plan.whole_size(self) -> Int {
+  claim result == @forest.nodes.values().sum(node => node.item.size)
+
+  @forest.whole_size
+}
 
 // The bytes that they take under this plan.
-pub fn Plan.stored_size(self) -> Int { @forest.stored_size }
+pub fn Plan.stored_size(self) -> Int {
+  claim result == @forest.nodes.values().sum(node => node.stored_size())
 
-pub fn Plan.savings(self) -> Int { @forest.whole_size - @forest.stored_size }
+  @forest.stored_size
+}
+
+pub fn Plan.savings(self) -> Int {
+  claim result == @whole_size() - @stored_size()
+
+  // A plan never takes more space than storing everything whole.
+  claim result >= 0
+
+  @forest.whole_size - @forest.stored_size
+}
 
 fn entry_of(node: Node) -> Entry {
   Entry { name: node.item.name, storage: node.storage, depth: node.depth }

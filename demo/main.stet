@@ -13,6 +13,7 @@ fn Store.write(edit self, name: Str, text: Str, storage: Storage) {
   }
 }
 
+// allow(may-not-terminate): a plan has no cycles, and no chain is longer than its max_depth.
 fn Store.read(self, name: Str) -> Text {
   file = @files[name]
   base = file.base else return file.data.utf8_lossy()

@@ -83,6 +83,13 @@ pub fn Forest.can_add(self, item: Item, storage: Storage) -> Bool {
 
 pub fn Forest.add_leaf(edit self, take item: Item, position: Size, take storage: Storage) {
   require @can_add(item, storage)
+  claim @max_depth == old @max_depth and @nodes.size == old @nodes.size + 1
+  claim @nodes.get((old item).name) is some(node)
+    and node.item == old item
+    and node.storage == old storage
+  claim every other: Text {
+    other == (old item).name or @nodes.get(other) == (old @nodes).get(other)
+  }
 
   var depth = 0
   if storage is :delta(delta) {
@@ -99,6 +106,10 @@ pub fn Forest.add_leaf(edit self, take item: Item, position: Size, take storage:
 
 fn Forest.remove_leaf(edit self, name: Str) -> Node {
   require @nodes.has(name) and not @has_dependents(name)
+  claim @max_depth == old @max_depth and not @nodes.has(name) and (old @nodes).get(name) == result
+  claim every other: Text {
+    other == name or @nodes.get(other) == (old @nodes).get(other)
+  }
 
   node = @nodes.swap_remove(name) else panic("it was just found")
   @dependents.swap_remove(name)
@@ -114,21 +125,69 @@ fn Forest.remove_leaf(edit self, name: Str) -> Node {
 // Changes how one item is stored. Its descendants are taken off and put back, which renews their
 // depths. It panics if the change would break a rule.
 fn Forest.repair(edit self, repair: Repair) {
+  claim @max_depth == old @max_depth
+  claim every name: Text { @item(name) == (old self).item(name) }
+  claim every name: Text {
+    @storage(name)
+      == if name == repair.name { some(repair.storage) } else { (old self).storage(name) }
+  }
+
+  spec before = self
   names = @subtree(repair.name)
   var lifted = Map<Text, Node>()
-  for name in reverse names { lifted[name] = @remove_leaf(name) }
+  for name in reverse names {
+    invariant @max_depth == before.max_depth
+    invariant every key: Text {
+      if lifted.has(key) {
+        not @nodes.has(key) and lifted.get(key) == before.nodes.get(key)
+      } else {
+        @nodes.get(key) == before.nodes.get(key)
+      }
+    }
+
+    lifted[name] = @remove_leaf(name)
+  }
 
   lifted[repair.name].storage = repair.storage
   for name in names {
+    invariant @max_depth == before.max_depth
+    invariant every key, node in lifted { node.item.name == key and not @nodes.has(key) }
+    invariant every key: Text {
+      before.item(key) == if lifted.get(key) is some(node) { some(node.item) } else { @item(key) }
+    }
+
+    invariant every key: Text {
+      (if key == repair.name { some(repair.storage) } else { before.storage(key) })
+        == if lifted.get(key) is some(node) { some(node.storage) } else { @storage(key) }
+    }
+
     Node { item, position, storage, .. } = lifted.swap_remove(name) else panic("it was lifted")
     @add_leaf(item, position, storage)
   }
+
+  if not lifted.is_empty() { panic("every lifted item is put back") }
 }
 
 // Makes the repairs in order and then removes the item, just as a store will. So the rules hold
 // after each step. It panics if the repairs leave the item with a dependent.
 pub fn Forest.remove(edit self, name: Str, repairs: [Repair]) {
-  for repair in repairs { @repair(repair) }
+  claim @max_depth == old @max_depth and not @nodes.has(name)
+  claim every other: Text { other == name or @item(other) == (old self).item(other) }
+  claim every other: Text {
+    other == name or @storage(other) == storage_after(repairs, other, (old self).storage(other))
+  }
+
+  spec before = self
+  for at, repair in repairs {
+    invariant @max_depth == before.max_depth
+    invariant every key: Text { @item(key) == before.item(key) }
+    invariant every key: Text {
+      @storage(key) == storage_after(repairs[..at], key, before.storage(key))
+    }
+
+    @repair(repair)
+  }
+
   _ = @remove_leaf(name)
 }
 
@@ -186,4 +245,18 @@ pub spec fn Forest.is_chain(self, names: [Text]) -> Bool {
     and every j in 0..names.size {
       every i in 0..j { names[i] != names[j] }
     }
+}
+
+pub spec fn Forest.item(self, name: Text) -> Item? { @nodes.get(name)?.item }
+
+pub spec fn Forest.storage(self, name: Text) -> Storage? { @nodes.get(name)?.storage }
+
+// How a store holds an item once it has made these repairs, if it held it as `before`.
+pub spec fn storage_after(repairs: [Repair], name: Text, before: Storage?) -> Storage? {
+  last = repairs.last() else return before
+  if last.name == name {
+    last.storage
+  } else {
+    storage_after(repairs[..repairs.size - 1], name, before)
+  }
 }

@@ -24,8 +24,14 @@ pub Problem is Shown {
 
 // Returns each name's place in the list, or fails if the list can't be planned.
 fn index_items(items: [Item]) -> Map<Str, Size> fails Problem {
+  claim if succeeds {
+    every name, at in result { at < items.size and items[at].name == name }
+  }
+
   var positions = Map<Str, Size>(), total = 0
   for position, item in items {
+    invariant every name, at in positions { at < items.size and items[at].name == name }
+
     if positions.put(item.name, position) is not none { fail :duplicate_name(item.name) }
     total = total.checked_add(item.size) else fail :too_large
   }
@@ -51,9 +57,31 @@ pub fn likely_pairs(items: [Item], options: Options) -> List<Pair> fails Problem
 
 pub fn grow_forest(items: [Item], measurements: [Measurement], options: Options) -> Forest
     fails Problem {
-  var forest = Forest.new(options.max_depth)
-  for (index, storage) in choose_storage(items, measurements, Set(), options) {
+  claim if succeeds {
+    result.max_depth == options.max_depth and holds_exactly(result, items)
+  }
+
+  claim if succeeds {
+    every name, node in result.nodes { is_measured(node.storage, name, measurements) }
+  }
+
+  var forest = Forest.new(options.max_depth), is_placed = List.filled(items.size, false)
+  chosen = choose_storage(items, measurements, Set(), options)
+  for at, (index, storage) in chosen {
+    invariant forest.max_depth == options.max_depth and forest.nodes.size == at
+    invariant is_placed.size == items.size
+    invariant every i in 0..items.size {
+      if is_placed[i] { forest.item(items[i].name) == items[i] }
+    }
+
+    invariant every name, node in forest.nodes { is_measured(node.storage, name, measurements) }
+
     forest.add_leaf(items[index], index, storage)
+    is_placed[index] = true
+  }
+
+  if chosen.size != items.size or is_placed.has(false) {
+    panic("the search decides each item once")
   }
 
   forest
@@ -67,11 +95,30 @@ pub fn choose_storage(
   pinned: Set<Size>,
   options: Options,
 ) -> List<(Size, Storage)> fails Problem {
+  claim if succeeds {
+    every (index, storage) in result {
+      index < items.size and is_measured(storage, items[index].name, measurements)
+    }
+  }
+
   var members = members_for(items, measurements, options)
-  for index in pinned { members[index].is_pinned = true }
+  for index in pinned {
+    invariant are_measured(members, items, measurements)
+
+    members[index].is_pinned = true
+  }
 
   var chosen = List<(Size, Storage)>()
   for decision in search.choose_bases(members, options.max_depth) {
+    invariant every (index, storage) in chosen {
+      index < items.size and is_measured(storage, items[index].name, measurements)
+    }
+
+    offered = members[decision.member].choices
+    if decision.choice is some(choice) and not offered.has(choice) {
+      panic("the search only picks from a member's choices")
+    }
+
     storage: Storage = match decision.choice {
       none => :whole
       some(choice) => :delta(Delta { base: items[choice.base].name, size: choice.size })
@@ -85,11 +132,15 @@ pub fn choose_storage(
 
 fn members_for(items: [Item], measurements: [Measurement], options: Options) -> List<Member>
     fails Problem {
+  claim if succeeds { are_measured(result, items, measurements) }
+
   positions = index_items(items)
   var members =
     items.map(item => Member { size: item.size, weight: options.weight(item.reads, item.size) })
 
   for measured in measurements {
+    invariant are_measured(members, items, measurements)
+
     base = positions.get(measured.base) else fail :unknown_name(measured.base)
     target = positions.get(measured.target) else fail :unknown_name(measured.target)
     if base != target and measured.size < items[target].size {
@@ -98,9 +149,42 @@ fn members_for(items: [Item], measurements: [Measurement], options: Options) -> 
   }
 
   for edit member in members {
+    invariant are_measured(members, items, measurements)
+
     member.choices.sort_by(choice => (choice.base, choice.size))
     member.choices.dedup_by(choice => choice.base)
   }
 
   members
+}
+
+// The forest has every one of these items, and no more.
+pub spec fn holds_exactly(forest: Forest, items: [Item]) -> Bool {
+  forest.nodes.size == items.size and every item in items { forest.item(item.name) == item }
+}
+
+// If the target is a delta, the caller measured that size from that base.
+pub spec fn is_measured(storage: Storage, target: Str, measurements: [Measurement]) -> Bool {
+  :delta(delta) = storage else return true
+  has_measurement(measurements, delta.base, target, delta.size)
+}
+
+pub spec fn has_measurement(
+  measurements: [Measurement],
+  base: Str,
+  target: Str,
+  size: Int,
+) -> Bool {
+  any measured in measurements {
+    measured.base == base and measured.target == target and measured.size == size
+  }
+}
+
+spec fn are_measured(members: [Member], items: [Item], measurements: [Measurement]) -> Bool {
+  members.size == items.size and every at, member in members {
+    every choice in member.choices {
+      choice.base < items.size
+        and has_measurement(measurements, items[choice.base].name, items[at].name, choice.size)
+    }
+  }
 }

@@ -1,0 +1,33 @@
+// This file is only here for its proofs. A function that takes a closure is proved for the closures
+// that it's given, so these pass one that may give any answer or fail.
+import ./deltabase { Item, Options, Plan }
+
+pub type Answers = Map<(Text, Text), Size>
+pub data Unmeasured {}
+
+fn look_up(answers: Answers, base: Str, target: Str) -> Size {
+  answers.get((base, target)) else fail Unmeasured {}
+}
+
+pub fn plan_with_any_answers(items: [Item], answers: Answers, options: Options) -> Plan {
+  deltabase.plan(items, (base, target) => look_up(answers, base, target), options)
+}
+
+// Whatever is removed, in whatever order, an item that wasn't removed can still be rebuilt.
+pub fn remove_others(edit plan: Plan, doomed: [Text], answers: Answers, kept: Str) -> List<Text>? {
+  claim if (old plan).get(kept) is not none and not doomed.has(kept) {
+    result is some(chain) and chain.size - 1 <= old plan.options.max_depth
+  }
+
+  spec before = plan
+  for name in doomed {
+    invariant plan.options == before.options
+    invariant if before.get(kept) is not none and not doomed.has(kept) {
+      plan.get(kept) is not none
+    }
+
+    _ = plan.remove(name, (base, target) => look_up(answers, base, target)) catch _ { continue }
+  }
+
+  plan.chain(kept)
+}
