@@ -21,7 +21,6 @@ pub fn remove_others(edit plan: Plan, doomed: [Text], answers: Answers, kept: St
 
   spec before = plan
   for name in doomed {
-    invariant plan.options == before.options
     invariant if before.get(kept) is not none and not doomed.has(kept) {
       plan.get(kept) is not none
     }

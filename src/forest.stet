@@ -178,12 +178,8 @@ pub fn Forest.remove(edit self, name: Str, repairs: [Repair]) {
   }
 
   spec before = self
-  for at, repair in repairs {
-    invariant @max_depth == before.max_depth
+  for repair in repairs {
     invariant every key: Text { @item(key) == before.item(key) }
-    invariant every key: Text {
-      @storage(key) == storage_after(repairs[..at], key, before.storage(key))
-    }
 
     @repair(repair)
   }

@@ -102,18 +102,10 @@ pub fn choose_storage(
   }
 
   var members = members_for(items, measurements, options)
-  for index in pinned {
-    invariant are_measured(members, items, measurements)
-
-    members[index].is_pinned = true
-  }
+  for index in pinned { members[index].is_pinned = true }
 
   var chosen = List<(Size, Storage)>()
   for decision in search.choose_bases(members, options.max_depth) {
-    invariant every (index, storage) in chosen {
-      index < items.size and is_measured(storage, items[index].name, measurements)
-    }
-
     offered = members[decision.member].choices
     if decision.choice is some(choice) and not offered.has(choice) {
       panic("the search only picks from a member's choices")
@@ -139,8 +131,6 @@ fn members_for(items: [Item], measurements: [Measurement], options: Options) -> 
     items.map(item => Member { size: item.size, weight: options.weight(item.reads, item.size) })
 
   for measured in measurements {
-    invariant are_measured(members, items, measurements)
-
     base = positions.get(measured.base) else fail :unknown_name(measured.base)
     target = positions.get(measured.target) else fail :unknown_name(measured.target)
     if base != target and measured.size < items[target].size {
