@@ -64,6 +64,7 @@ pub fn plan_measured(
   measurements: [Measurement],
   options: Options = Options {},
 ) -> Plan fails Problem {
+  claim succeeds == planning.can_be_planned(items, measurements)
   claim if succeeds {
     result.options == options and planning.holds_exactly(result.forest, items)
   }

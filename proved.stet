@@ -13,6 +13,13 @@ pub fn plan_with_any_answers(items: [Item], answers: Answers, options: Options) 
   deltabase.plan(items, (base, target) => look_up(answers, base, target), options)
 }
 
+// If measuring doesn't fail, any item that's in the plan can be removed.
+pub fn remove_one(edit plan: Plan, name: Str, answers: Answers, other_size: Size) {
+  claim succeeds == ((old plan).get(name) is not none)
+
+  _ = plan.remove(name, (base, target) => answers.get((base, target)) else other_size)
+}
+
 // Whatever is removed, in whatever order, an item that wasn't removed can still be rebuilt.
 pub fn remove_others(edit plan: Plan, doomed: [Text], answers: Answers, kept: Str) -> List<Text>? {
   claim if (old plan).get(kept) is not none and not doomed.has(kept) {

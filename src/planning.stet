@@ -28,8 +28,16 @@ fn index_items(items: [Item]) -> Map<Str, Size> fails Problem {
     every name, at in result { at < items.size and items[at].name == name }
   }
 
+  claim succeeds == can_be_listed(items)
+  claim if succeeds {
+    every item in items { result.has(item.name) }
+  }
+
   var positions = Map<Str, Size>(), total = 0
   for position, item in items {
+    invariant can_be_listed(items[..position]) and total == items[..position].sum(each => each.size)
+    invariant every at in 0..position { positions.get(items[at].name) == at }
+    invariant every _, at in positions { at < position }
     invariant every name, at in positions { at < items.size and items[at].name == name }
 
     if positions.put(item.name, position) is not none { fail :duplicate_name(item.name) }
@@ -57,6 +65,7 @@ pub fn likely_pairs(items: [Item], options: Options) -> List<Pair> fails Problem
 
 pub fn grow_forest(items: [Item], measurements: [Measurement], options: Options) -> Forest
     fails Problem {
+  claim succeeds == can_be_planned(items, measurements)
   claim if succeeds {
     result.max_depth == options.max_depth and holds_exactly(result, items)
   }
@@ -95,6 +104,7 @@ pub fn choose_storage(
   pinned: Set<Size>,
   options: Options,
 ) -> List<(Size, Storage)> fails Problem {
+  claim succeeds == can_be_planned(items, measurements)
   claim if succeeds {
     every (index, storage) in result {
       index < items.size and is_measured(storage, items[index].name, measurements)
@@ -124,6 +134,7 @@ pub fn choose_storage(
 
 fn members_for(items: [Item], measurements: [Measurement], options: Options) -> List<Member>
     fails Problem {
+  claim succeeds == can_be_planned(items, measurements)
   claim if succeeds { are_measured(result, items, measurements) }
 
   positions = index_items(items)
@@ -146,6 +157,19 @@ fn members_for(items: [Item], measurements: [Measurement], options: Options) -> 
   }
 
   members
+}
+
+spec fn can_be_listed(items: [Item]) -> Bool {
+  items.sum(item => item.size) <= Int.max_value() and every j in 0..items.size {
+    every i in 0..j { items[i].name != items[j].name }
+  }
+}
+
+pub spec fn can_be_planned(items: [Item], measurements: [Measurement]) -> Bool {
+  can_be_listed(items) and every measured in measurements {
+    items.any(item => item.name == measured.base)
+      and items.any(item => item.name == measured.target)
+  }
 }
 
 // The forest has every one of these items, and no more.
