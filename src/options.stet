@@ -8,10 +8,10 @@ pub data Options {
   candidates: Size = 8,
 }
 
-// Returns what each step of an item's chain costs, in bytes. At the item's size, one step already
-// costs all that a delta could save, so a higher weight would mean the same.
-internal fn Options.weight(self, reads: Size, size: Size) -> Size {
-  claim result == min(reads * @step_cost, size)
+// Returns what each step of an item's chain costs, in bytes. Past the item's size, one step costs
+// more than any delta could save, so a higher weight would mean the same.
+internal fn Options.weight(self, reads: Size, size: Size) -> Int {
+  claim result == min(reads * @step_cost, size + 1)
 
-  Size(min(i128(reads) * @step_cost, size))
+  Int(min(i128(reads) * @step_cost, size + 1))
 }

@@ -12,7 +12,7 @@ pub data Choice { base: Size, size: Size }
 pub data Member {
   size: Size,
   // What each step of this member's chain costs, in bytes.
-  weight: Size,
+  weight: Int,
   // Each is smaller than the member, and no two have the same base.
   choices: List<Choice> = [],
   // A pinned member keeps its only choice, or stays whole if it has none.
@@ -74,8 +74,8 @@ pub fn choose_bases(members: [Member], max_depth: Size) -> List<Decision> {
     .map(member => Decision { member, choice: search.places[member].choice })
 }
 
-// Picks the whole copy that saves the most, lets members that gain by it use it, and repeats. With
-// a low depth limit, moving one subtree at a time would never gather many members around one base.
+// A star is a whole copy with deltas directly from it. This forms the one that saves the most, and
+// repeats. With a low depth limit, moving one subtree at a time would only make small ones.
 fn Search.form_stars(edit self) {
   @recount()
   var offers = List.filled(@members.size, List<(Size, Size)>())

@@ -24,7 +24,7 @@ type Match { index: Size, similarity: F64 }
 
 // Returns at most `limit` bases for each item, as indexes, with the most similar first. Heavier
 // items are preferred as hubs.
-pub fn likely_bases(items: [Item], weights: [Size], limit: Size) -> List<List<Size>> {
+pub fn likely_bases(items: [Item], weights: [Int], limit: Size) -> List<List<Size>> {
   ranks = List.filled_by(items.size, index => (weights[index], splitmix.mix(u64(index))))
   bins = List.filled_by(bin_count, bin => index_bin(items, ranks, bin))
   var seen_by = List.filled(items.size, -1)
@@ -40,7 +40,7 @@ pub fn likely_bases(items: [Item], weights: [Size], limit: Size) -> List<List<Si
   })
 }
 
-fn index_bin(items: [Item], ranks: [(Size, u64)], bin: Size) -> Bin {
+fn index_bin(items: [Item], ranks: [(Int, u64)], bin: Size) -> Bin {
   var values = List.filled_by(items.size, index => (items[index].sketch.bin(bin), u32(index)))
   values.retain(((value, _)) => value != empty_bin)
   values.sort_by_int(((value, _)) => value)
@@ -97,7 +97,7 @@ fn members_around(members: [u32], target: Size, reach: Int) -> [u32] {
 
 // Gives up to half of the places to hubs, evenly spread from the farthest to the nearest, and the
 // rest to the closest matches. The matches have to be sorted, closest first.
-fn pick(matches: [Match], ranks: [(Size, u64)], target: Size, limit: Size) -> List<Size> {
+fn pick(matches: [Match], ranks: [(Int, u64)], target: Size, limit: Size) -> List<Size> {
   if matches.size <= limit { return matches.map(found => found.index) }
 
   hub_places = limit / 2
