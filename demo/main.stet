@@ -35,13 +35,6 @@ fn write_drafts() -> Map<Text, Text> {
   drafts
 }
 
-fn describe(storage: Storage) -> Text {
-  match storage {
-    :whole => "whole"
-    :delta(delta) => "{delta.size} bytes from {delta.base}"
-  }
-}
-
 fn main() {
   drafts = write_drafts()
   items = drafts.map((name, text) => Item {
@@ -60,7 +53,7 @@ fn main() {
   var store = Store {}
   for entry in plan.entries() {
     store.write(entry.name, drafts[entry.name], entry.storage)
-    Console.print("{entry.name.pad_end(8)}  depth {entry.depth}  {describe(entry.storage)}")
+    Console.print("{entry.name.pad_end(8)}  depth {entry.depth}  {entry.storage}")
   }
 
   Console.print(
@@ -74,7 +67,7 @@ fn main() {
   Console.print("\nRemoving draft-12 frees {removal.freed} bytes, after these repairs:")
   for repair in removal.repairs {
     store.write(repair.name, store.read(repair.name), repair.storage)
-    Console.print("{repair.name.pad_end(8)}  {describe(repair.storage)}")
+    Console.print("{repair.name.pad_end(8)}  {repair.storage}")
   }
 
   // The removed item goes last, since the others need it until they've been repaired.

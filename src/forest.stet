@@ -2,6 +2,7 @@
 //
 // The only changes are adding a leaf and removing one, and anything larger is made of those. So the
 // code that searches for a good plan can't produce a broken one.
+import bytes { Bytes }
 import ./sketch { Sketch }
 
 pub data Item {
@@ -15,6 +16,17 @@ pub data Item {
 
 pub data Delta { base: Text, size: Size }
 pub type Storage = whole | delta(Delta)
+
+pub Storage is Bytes
+
+pub Storage is Shown {
+  fn text(self) -> Text {
+    match self {
+      :whole => "whole"
+      :delta(delta) => "{delta.size.with_noun("byte", "bytes")} from {delta.base}"
+    }
+  }
+}
 
 // The new way to store an item whose base is being removed.
 pub data Repair { name: Text, storage: Storage }
