@@ -16,3 +16,17 @@
 6. A popular item is near a whole copy: in a new plan, no item's reads cost more than its
    difference saves.
 7. A removal that fails changes nothing.
+
+## Other rules
+- The same items in the same order, with the same options and measurements, give the same plan.
+- Names are compared exactly, byte for byte.
+- A measurement of an item against itself, or one that's no smaller than its target, is never used.
+  So to decline a pair, return the target's size or more. If a pair is given twice, the smaller
+  size counts.
+- Items are shortlisted together only if their sketches overlap, which takes a shared run of about
+  16 bytes or a shared start. An empty item is never shortlisted.
+- With a depth limit of 0, nothing is measured.
+- An orphan's new base is one of the removed item's ancestors or another orphan. The removed item's
+  own base is always measured, unless `candidates` is 0.
+- A removal may free a negative number of bytes, and may make an orphan's chain longer, within the
+  depth limit.

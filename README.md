@@ -1,3 +1,80 @@
 # deltabase
+Plans which items to store whole, and which as a delta (a difference) from a similar item, for a store of drafts, builds or map tiles. It shortlists likely bases from sketches of the content, asks you for the true delta sizes of only those pairs, and picks bases that keep the total small and popular items near a whole copy. You do the diffing and the storing, in any format.
 
-Plans which items to store whole, and which as differences from a similar item.
+Add it to a Stet project with `stet add DIR local/deltabase`, where DIR is this folder.
+
+```stet
+import local/deltabase { Item, Options, Sketch }
+
+// Stands in for your own delta encoder. This one keeps all that follows the shared start.
+fn delta_size(base: Str, target: Str) -> Size {
+  var shared = 0
+  while shared < min(base.size, target.size) and base[shared] == target[shared] { shared += 1 }
+  8 + target.size - shared
+}
+
+fn main() {
+  opening = "It was a dark and stormy night, and the rain fell in torrents. ".repeat(20)
+  var drafts = Map<Text, Text>()
+  for ending in ["Ann left.", "Ann left. Bo stayed.", "Ann left. Bo stayed. The end."] {
+    drafts["v{drafts.size + 1}"] = opening + ending
+  }
+
+  items = drafts.map((name, text) => Item { name, size: text.size, sketch: Sketch.of(text) })
+  options = Options { max_depth: 4 }
+  var plan = deltabase.plan(items, (base, target) => delta_size(drafts[base], drafts[target]), options)
+  for entry in plan.entries() { Console.print("{entry.name}: {entry.storage}") }
+  Console.print("saves {plan.savings()} of {plan.whole_size()} bytes")
+
+  removal = plan.remove("v3", (base, target) => delta_size(drafts[base], drafts[target]))
+  for repair in removal.repairs { Console.print("repair {repair.name}: {repair.storage}") }
+}
+```
+
+demo/main.stet goes further: it stores real deltas, makes the repairs and rebuilds every draft. Run it with `stet run demo/main.stet`.
+
+## Calls
+| Call | What it does |
+|-|-|
+| `Sketch.of(content)` | Summarizes an item in about 512 bytes. For a large one, use `Sketch.new()` and `add(piece)`. |
+| `plan(items, measure, options)` | Makes a plan. If `measure(base, target)` fails, so does the call. |
+| `shortlist(items, options)`, `plan_measured(items, measurements, options)` | The same in two halves, so that you can measure in parallel, or add pairs of your own. |
+| `plan.entries()`, `plan.get(name)` | Says how items are stored, and at what depth. Bases come first. |
+| `plan.chain(name)` | Lists what to read to rebuild an item, starting with a whole copy. |
+| `plan.whole_size()`, `plan.stored_size()`, `plan.savings()` | The totals, in bytes. |
+| `plan.remove(name, measure)` | Takes an item out, and returns the `repairs` and the bytes `freed`. |
+| `plan.items()` | Returns the items. To take in new ones, add them to these and plan again. |
+| `bytes.encode(plan)`, `bytes.try_decode<Plan>(data)` | Saves and loads a plan, with its sketches. |
+
+| Option | Default | Meaning |
+|-|-|-|
+| `max_depth` | 10 | The most deltas that it may take to rebuild an item. |
+| `step_cost` | 100 | The bytes that you'd give up to spare one read from applying one delta. |
+| `candidates` | 8 | The most bases that are measured for one item. |
+
+Give a popular item a count of `reads`, which is 0 by default. The planner looks for the lowest sum of `stored size + step_cost * reads * depth` over all items. If you know which items are related, list them in that order, since it breaks ties between sketches. Sketch content before you compress or encrypt it.
+
+**To remove an item safely,** make the repairs in the order given, save the plan, and delete the item last. Keep each delta's base name with the delta, as the demo does. Then every item can be rebuilt within the depth limit even if you stop partway.
+
+## What's proved
+- In every plan, whether it's new, loaded or has had items removed, each item leads back to a whole copy within the depth limit and without a cycle, and `chain` returns that route.
+- Every delta is smaller than its item. In a plan from `plan_measured`, it's one of the measurements that you gave.
+- A new plan has exactly your items. `plan_measured` fails only for a repeated or unknown name, or sizes that add up to more than an Int holds.
+- The totals are the exact sums over the plan's items, and the savings are never negative.
+- A removal keeps every other item, changes how they're stored only as its repairs say, and reports exactly what it freed. If it fails, the plan is unchanged.
+
+The search isn't proved. Its answer is checked on every call, one link and one repair at a time, so a bug in it would panic and not return a broken plan.
+
+## What's only tested
+- `plan` and `remove` measure no more than `candidates` bases for an item and no pair twice, and use the sizes that `measure` returned.
+- `entries` and `items` list the plan's contents in order, and a saved plan reads back the same.
+- A store that makes the repairs in order can rebuild every item at every step, and only the removed item's direct dependents are repaired.
+- In a new plan, no item's reads cost more than its delta saves, and no change of one base to another measured one would lower the sum.
+- Sketches find related items.
+
+## Size and speed
+The best plan is NP-hard to find, so this one is an approximation. On made-up histories of 50 to 1,000 drafts, plans were 1.0 to 1.5 times the best possible size at depth limits of 10 and 50, and up to 2.3 times at a limit of 2.
+
+On one core, sketching runs at about 1 GB a second. Planning a million items took 20 seconds, apart from measuring, and the benchmark needed 3 GB. Time also grows with the length of the chains, so a depth limit in the thousands is slower. A removal takes time for the item's own ancestors and descendants, and not for the rest of the plan. To repeat that run:
+
+    stet build bench/main.stet -o tmp/bench && tmp/bench 1000 1000 100 10
