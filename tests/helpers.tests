@@ -1,9 +1,15 @@
-import deltabase { Delta, Item, Measurement, Plan, Sketch, Storage }
+import deltabase { Delta, Item, Measurement, Options, Plan, Sketch, Storage }
 import random
 
 // An item with no content, for tests that supply their own measurements.
 pub fn blank(name: Str, size: Size = 100, reads: Size = 0) -> Item {
   Item { name, size, sketch: Sketch.new(), reads }
+}
+
+// An item that looks just like every other one that's made here, so sketches can't choose among
+// them.
+pub fn lookalike(name: Str, size: Size = 1_000, reads: Size = 0) -> Item {
+  Item { name, size, sketch: Sketch.of("the same tile of open sea, over and over"), reads }
 }
 
 pub fn delta_from(base: Str, size: Size) -> Storage { :delta(Delta { base, size }) }
@@ -22,6 +28,29 @@ pub fn walk(store: Map<Text, Storage>, name: Str, max_depth: Size) -> List<Text>
 
 pub fn store_of(plan: Plan) -> Map<Text, Storage> {
   Map.of(plan.entries(), entry => (entry.name, entry.storage))
+}
+
+// The sum that README.md says the planner lowers, or none if an item can't be rebuilt.
+fn cost_of(store: Map<Text, Storage>, items: [Item], options: Options) -> Int? {
+  var cost = 0
+  for item in items {
+    depth = (try walk(store, item.name, options.max_depth)).size - 1
+    size = if store[item.name] is :delta(delta) { delta.size } else { item.size }
+    cost += size + options.step_cost * item.reads * depth
+  }
+
+  cost
+}
+
+// Checks that storing any one item in another of the given ways wouldn't lower that sum.
+pub fn expect_no_better_way(plan: Plan, items: [Item], ways: [(Text, Storage)]) {
+  var store = store_of(plan)
+  cost = cost_of(store, items, plan.options) else panic("an item is stranded")
+  for (name, way) in ways {
+    chosen = replace(edit store[name], way)
+    if cost_of(store, items, plan.options) is some(other) { expect cost <= other }
+    store[name] = chosen
+  }
 }
 
 // Checks all that a plan reports against the rules, and against totals that are added up afresh.

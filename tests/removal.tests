@@ -1,14 +1,29 @@
-import deltabase { Measurement, Options, Plan, Removal, Repair, plan_measured }
+import deltabase { Item, Measurement, Options, Plan, Removal, Repair, Storage, plan_measured }
 import random
-import ./helpers { Corpus, blank, delta_from, expect_sound, store_of, walk }
+import ./helpers {
+  Corpus, blank, delta_from, expect_no_better_way, expect_sound, lookalike, store_of, walk,
+}
 
 data Offline {}
 
-// d is a delta from c, which is a delta from b, which is a delta from a.
-fn line_of_four() -> Plan {
-  items = ["a", "b", "c", "d"].map(name => blank(name))
-  links = [("a", "b"), ("b", "c"), ("c", "d")]
-  plan_measured(items, links.map(((base, target)) => Measurement { base, target, size: 10 }))
+// Each item is a delta of 10 bytes from the one before it.
+fn line_of(items: [Item], options: Options = Options {}) -> Plan {
+  links = List.filled_by(items.size - 1, at => {
+    Measurement { base: items[at].name, target: items[at + 1].name, size: 10 }
+  })
+
+  plan = plan_measured(items, links, options)
+  expect plan.chain(items[items.size - 1].name) == items.map(item => item.name)
+  plan
+}
+
+fn line_of_four() -> Plan { line_of(["a", "b", "c", "d"].map(name => blank(name))) }
+
+// Each item is a delta of 10 bytes from the first one.
+fn star_of(items: [Item], options: Options = Options {}) -> Plan {
+  center = items[0].name[..]
+  links = items[1..].map(item => Measurement { base: center, target: item.name, size: 10 })
+  plan_measured(items, links, options)
 }
 
 test "a leaf needs no repairs and no measuring" {
@@ -39,6 +54,46 @@ test "when a whole copy goes, one orphan takes its place and the others use it" 
   removal = plan.remove(plan.entries()[0].name, (a, b) => corpus.delta_size(a, b))
   expect removal.repairs.size > 1 and removal.repairs[0].storage is :whole
   expect plan.entries().count(entry => entry.depth == 0) == 1
+}
+
+test "an orphan moves nearer to a whole copy as it, or its dependent, gets more reads" {
+  popular = each("d", "e")
+  (reads, chain) = each((0, "a b d"), (24, "a b d"), (26, "a d"), (74, "a d"), (76, "d"))
+  items = ["a", "b", "c", "d", "e"].map(name => {
+    lookalike(name, 10_000, if name == popular { reads } else { 0 })
+  })
+
+  // One step up takes 50 more bytes, and the next takes 150.
+  var plan = line_of(items, Options { step_cost: 2 })
+  _ = plan.remove("c", (base, _) => if base == "b" { 9_800 } else { 9_850 })
+  expect plan.chain("d")?.join(" ") == chain
+}
+
+test "an orphan may move to any of the removed item's ancestors" {
+  best = each("a", "b", "c", "d")
+  var plan = line_of(["a", "b", "c", "d", "e", "f"].map(name => lookalike(name)))
+  removal = plan.remove("e", (base, _) => if base == best { 5 } else { 50 })
+  expect removal.repairs == [Repair { name: "f", storage: delta_from(best, 5) }]
+}
+
+test "a popular orphan is offered to all the others, and takes the whole copy's place" {
+  popular = each(1, 20, 39)
+  items = List.filled_by(40, at => lookalike("{at}", reads: if at == popular { 1 } else { 0 }))
+  var plan = star_of(items, Options { max_depth: 1, candidates: 2 })
+  _ = plan.remove("0", (_, _) => 10)
+  expect plan.entries().filter(entry => entry.depth == 0).map(entry => entry.name) == ["{popular}"]
+}
+
+test "the removed item's own base is measured, however unlike it looks, unless candidates is 0" {
+  candidates = each(0, 1, 2, 8)
+  var plan = line_of(["a", "b", "c", "d"].map(name => blank(name)), Options { candidates })
+  var asked = List<Text>()
+  _ = plan.remove("c", (base, target) => {
+    asked.push("{base} to {target}")
+    15
+  })
+
+  expect asked.join(", ") == if candidates == 0 { "" } else { "b to d" }
 }
 
 test "a removal that fails changes nothing" {
@@ -107,5 +162,9 @@ test "a store that follows the repairs can rebuild every item at every step" (
     store.swap_remove(removed.name)
     expect store == store_of(plan) and removal.freed == size_before - plan.stored_size()
     expect_sound(plan, items, all_sizes)
+
+    // No orphan would be better off whole, or on another base that was measured.
+    as_deltas = asked.map(pair => (pair.1, delta_from(pair.0, sizes[pair])))
+    expect_no_better_way(plan, items, as_deltas + orphans.keys().map(name => (name, Storage.whole)))
   }
 }
