@@ -20,3 +20,12 @@ test "a saved plan that breaks a rule isn't read" {
   expect read_back([row("a"), row("b", "a", 100)]) is none
   expect read_back([row("a"), row("b", "a"), row("c", "b")]) is none
 }
+
+test "a saved plan isn't read if its sizes add up to more than an Int holds" {
+  var rows = List.filled_by(128, index => row("{index}"))
+  for edit huge in rows { huge.item.size = 1 << 56 }
+  expect read_back(rows) is none
+
+  rows[127].item.size -= 1
+  expect read_back(rows)?.whole_size() == Int.max_value()
+}

@@ -56,6 +56,7 @@ pub fn expect_no_better_way(plan: Plan, items: [Item], ways: [(Text, Storage)]) 
 // Checks all that a plan reports against the rules, and against totals that are added up afresh.
 pub fn expect_sound(plan: Plan, items: [Item], measurements: [Measurement]) {
   store = store_of(plan)
+  expect plan.items() == items
   expect plan.entries().size == items.size and plan.entries().map(entry => entry.depth).is_sorted()
 
   sizes = Set.of(measurements)
@@ -96,6 +97,13 @@ pub fn Corpus.add_history(edit self, prefix: Str, drafts: Size, block_count: Siz
     content = blocks.flat_map(block => block)
     @items.push(Item { name: "{prefix}{number}", size: content.size, sketch: Sketch.of(content) })
     @blocks["{prefix}{number}"] = Set.of(blocks)
+  }
+}
+
+// Gives about one item in five some reads.
+pub fn Corpus.add_reads(edit self, edit rng: random.Rng) {
+  for edit item in @items {
+    item.reads = if rng.chance(0.2) { rng.below(50) } else { 0 }
   }
 }
 

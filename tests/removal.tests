@@ -117,10 +117,7 @@ test "a store that follows the repairs can rebuild every item at every step" (
 ) {
   var corpus = Corpus {}, rng = random.new(seed)
   corpus.add_history("a", 16, 8, seed)
-  for edit item in corpus.items {
-    item.reads = if rng.chance(0.2) { rng.below(50) } else { 0 }
-  }
-
+  corpus.add_reads(edit rng)
   options = Options { max_depth: max_depth % 6, candidates: candidates % 9, step_cost: 1 }
 
   var sizes = Map<(Text, Text), Size>()
@@ -139,8 +136,8 @@ test "a store that follows the repairs can rebuild every item at every step" (
     measurements.map(pair => Measurement { base: pair.0, target: pair.1, size: sizes[pair] })
   var plan = deltabase.plan(corpus.items, (base, target) => sizes[(base, target)], options)
   var store = store_of(plan), items = copy corpus.items
-  rng.shuffle(edit items)
-  while items.pop() is some(removed) {
+  while not items.is_empty() {
+    removed = items.remove(rng.below(items.size))
     size_before = plan.stored_size()
     var asked = Set<(Text, Text)>()
     removal = plan.remove(removed.name, (base, target) => {

@@ -1,10 +1,11 @@
 import bytes
 import deltabase { Options, Plan, Sketch }
+import random
 import xxh
-import ./helpers { Corpus }
+import ./helpers { Corpus, lookalike }
 
-fn planned(corpus: Corpus) -> Plan {
-  deltabase.plan(corpus.items, (a, b) => corpus.delta_size(a, b), Options { max_depth: 3 })
+fn planned(corpus: Corpus, options: Options) -> Plan {
+  deltabase.plan(corpus.items, (a, b) => corpus.delta_size(a, b), options)
 }
 
 fn reloaded(plan: Plan) -> Plan {
@@ -12,9 +13,16 @@ fn reloaded(plan: Plan) -> Plan {
 }
 
 test "a plan that's saved between removals makes the same repairs" {
-  var corpus = Corpus {}
-  corpus.add_history("a", 20, 30, each(1, 2, 3))
-  var kept = planned(corpus), saved = planned(corpus)
+  seed = each(1, 2, 3)
+  (options, has_reads) = each(
+    (Options { max_depth: 3 }, false),
+    (Options { max_depth: 5, step_cost: 2, candidates: 3 }, true),
+  )
+
+  var corpus = Corpus {}, rng = random.new(seed)
+  corpus.add_history("a", 20, 30, seed)
+  if has_reads { corpus.add_reads(edit rng) }
+  var kept = planned(corpus, options), saved = planned(corpus, options)
   expect kept.items() == corpus.items
   while kept.entries().first() is some(top) {
     saved = reloaded(saved)
@@ -25,6 +33,21 @@ test "a plan that's saved between removals makes the same repairs" {
     removal = kept.remove(name, (a, b) => corpus.delta_size(a, b))
     expect saved.remove(name, (a, b) => corpus.delta_size(a, b)) == removal
   }
+}
+
+test "a saved plan keeps any options and reads" (options: Options, reads: [Size; 3]) {
+  items = List.filled_by(3, at => lookalike("{3 - at}", reads: reads[at]))
+  plan = deltabase.plan(items, (_, _) => 10, options)
+  saved = reloaded(plan)
+  expect saved.options == options and saved.items() == items and saved.entries() == plan.entries()
+}
+
+test "planning again from a saved plan's items still favors the popular one" {
+  popular = each("a", "b", "c")
+  items = ["a", "b", "c"].map(name => lookalike(name, reads: if name == popular { 1 } else { 0 }))
+  saved = reloaded(deltabase.plan(items, (_, _) => 10))
+  again = deltabase.plan(saved.items() + [lookalike("d")], (_, _) => 10, saved.options)
+  expect again.entries().filter(entry => entry.depth == 0).map(entry => entry.name) == [popular]
 }
 
 test "a sketch can be saved partway through its content" (first: List<u8>, second: List<u8>) {
