@@ -1,22 +1,31 @@
-import deltabase { Item, Measurement, Options, Pair, Sketch }
+import deltabase { Item, Measurement, Options, Pair, Sketch, Storage }
 import random
-import ./helpers { Corpus, blank, block_size, expect_sound }
+import ./helpers {
+  Corpus, blank, block_size, delta_from, expect_no_better_way, expect_sound, lookalike,
+}
 
 data Offline {}
 
-fn copies(count: Size) -> List<Item> {
-  sketch = Sketch.of("the same tile of open sea, over and over")
-  List.filled_by(count, index => Item { name: "{index}", size: 1_000, sketch })
+fn copies(count: Size) -> List<Item> { List.filled_by(count, index => lookalike("{index}")) }
+
+fn item_of(name: Str, content: [u8], reads: Size = 0) -> Item {
+  Item { name, size: content.size, sketch: Sketch.of(content), reads }
+}
+
+fn bases_for(pairs: [Pair], target: Str) -> List<Text> {
+  pairs.filter(pair => pair.target == target).map(pair => copy pair.base)
 }
 
 test "plan measures the shortlist and nothing else, within the limit for each item" (
   seed: Int,
   limit: u8,
   max_depth: u8,
+  step_cost: u8,
 ) {
-  var corpus = Corpus {}
+  var corpus = Corpus {}, rng = random.new(seed)
   for prefix in ["a", "b"] { corpus.add_history(prefix, 12, 6, seed) }
-  options = Options { candidates: limit % 12, max_depth: max_depth % 5 }
+  corpus.add_reads(edit rng)
+  options = Options { candidates: limit % 12, max_depth: max_depth % 5, step_cost: step_cost % 4 }
 
   var asked = List<(Text, Text)>()
   plan = deltabase.plan(corpus.items, (base, target) => {
@@ -36,6 +45,68 @@ test "plan measures the shortlist and nothing else, within the limit for each it
     target: pair.target,
     size: corpus.delta_size(pair.base, pair.target),
   }))
+
+  as_deltas =
+    asked.map(((base, target)) => (target, delta_from(base, corpus.delta_size(base, target))))
+  as_whole = corpus.items.map(item => (item.name, Storage.whole))
+  expect_no_better_way(plan, corpus.items, as_deltas + as_whole)
+}
+
+test "among items that look the same, the nearest in the caller's list come first" {
+  items = copies(100)
+  single = deltabase.shortlist(items, Options { candidates: 1 })
+  several = deltabase.shortlist(items, Options { candidates: 8 })
+  for at in 2..98 {
+    expect bases_for(single, "{at}") == ["{at - 1}"]
+    expect bases_for(several, "{at}")[..4] == ["{at - 1}", "{at + 1}", "{at - 2}", "{at + 2}"]
+  }
+}
+
+test "a closer match comes before a nearer one" {
+  var rng = random.new(1)
+  content = rng.bytes(2_000)
+  items = [
+    item_of("far", content),
+    item_of("near", content[..1_000] + rng.bytes(1_000)),
+    item_of("target", content),
+  ]
+
+  expect bases_for(deltabase.shortlist(items), "target") == ["far", "near"]
+}
+
+test "items that share rare content find each other in a crowd that shares a template" {
+  var rng = random.new(1)
+  template = rng.bytes(1_000)
+  bodies = List.filled_by(50, _ => rng.bytes(300))
+  items = List.filled_by(100, at => item_of("{at}", template + bodies[at % 50]))
+  pairs = deltabase.shortlist(items, Options { candidates: 1 })
+  for at in 0..100 { expect bases_for(pairs, "{at}") == ["{(at + 50) % 100}"] }
+}
+
+test "the most popular item is on the shortlist of each one that's like it, however far away" {
+  var items = copies(100)
+  popular = each(0, 37, 99)
+  items[popular].reads = 2
+  items[60].reads = 1
+  pairs = deltabase.shortlist(items, Options { candidates: each(2, 8) })
+  expect pairs.count(pair => pair.base == "{popular}") == 99
+}
+
+test "a popular item takes no place on the shortlist of one that's barely like it" {
+  var rng = random.new(1)
+  content = rng.bytes(2_000)
+  stranger = item_of("stranger", content[..150] + rng.bytes(1_850), reads: 5)
+  items = List.filled_by(10, at => item_of("{at}", content)) + [stranger]
+  expect stranger.sketch.similarity(items[0].sketch) > 0.0
+  expect not deltabase.shortlist(items).any(pair => pair.base == "stranger")
+}
+
+test "if steps cost nothing, reads make no difference to the shortlist" {
+  plain = copies(30)
+  var items = copy plain
+  items[7].reads = 1_000
+  options = Options { step_cost: 0 }
+  expect deltabase.shortlist(items, options) == deltabase.shortlist(plain, options)
 }
 
 test "related items are found in any order, and unrelated ones aren't measured" {
