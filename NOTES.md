@@ -11,7 +11,8 @@
 2. An item is stored as a difference only if I measured that pair, and the difference is smaller
    than the whole item.
 3. The totals that I'm told are exact.
-4. Removing an item never strands another, even if I stop partway through the repairs.
+4. Removing an item never strands another, even if I stop partway through the repairs, and then
+   carry on as README.md says.
 5. I'm only asked to measure a few likely pairs for each item, and no pair twice in one call.
 6. A popular item is near a whole copy: in a new plan, no item's reads cost more than its
    difference saves.

@@ -31,7 +31,7 @@ fn main() {
 }
 ```
 
-demo/main.stet goes further: it stores real deltas, makes the repairs and rebuilds every draft. Run it with `stet run demo/main.stet`.
+demo/main.stet goes further: it stores real deltas, removes a draft safely and rebuilds the rest. Run it with `stet run demo/main.stet`.
 
 ## Calls
 | Call | What it does |
@@ -54,7 +54,17 @@ demo/main.stet goes further: it stores real deltas, makes the repairs and rebuil
 
 Give a popular item a count of `reads`, which is 0 by default. The planner looks for the lowest sum of `stored size + step_cost * reads * depth` over all items. If you know which items are related, list them in that order, since it breaks ties between sketches. Sketch content before you compress or encrypt it.
 
-**To remove an item safely,** make the repairs in the order given, save the plan, and delete the item last. Keep each delta's base name with the delta, as the demo does. Then every item can be rebuilt within the depth limit even if you stop partway.
+## Removing an item safely
+The old plan is wrong from the first repair on, and a store that starts again from it can strand an item. So save first:
+
+1. Call `plan.remove`. In one write, save the plan with a note of the removed name and the `repairs`.
+2. Make the repairs in the order given.
+3. Delete the item, if it's still there.
+4. Save the plan without the note.
+
+**Whenever you start,** load the plan. If it has a note, do steps 2 to 4 again, from the first repair, before you change anything else. If a write fails, start again in the same way. Repeating those steps does no harm, and needs no measuring.
+
+Each write has to be all or nothing, and durable before the next begins. Keep each delta's base name with the delta, and read by those names, since `plan.chain` only matches the store once the repairs are made. Then every other item can be rebuilt within the depth limit, wherever you stop. demo/store.stet does all of this.
 
 ## What's proved
 - In every plan, whether it's new, loaded or has had items removed, each item leads back to a whole copy within the depth limit and without a cycle, and `chain` returns that route.
@@ -69,6 +79,7 @@ The search isn't proved. Its answer is checked on every call, one link and one r
 - `plan` and `remove` measure no more than `candidates` bases for an item and no pair twice, and use the sizes that `measure` returned.
 - `entries` and `items` list the plan's contents in order, and a saved plan reads back the same.
 - A store that makes the repairs in order can rebuild every item at every step, and only the removed item's direct dependents are repaired.
+- A store that follows the steps above carries on from every point where it could stop, even while it's carrying on, and ends just as if it hadn't stopped.
 - In a new plan, no item's reads cost more than its delta saves, and no change of one base to another measured one would lower the sum.
 - Sketches find related items.
 

@@ -22,7 +22,8 @@ pub type Storage = forest.Storage
 // How one item is stored. The depth is the number of deltas that it takes to rebuild it.
 pub data Entry { name: Text, storage: Storage, depth: Size }
 
-// What a store has to do to remove an item: make the repairs in order, and delete the item last.
+// What a store has to do to remove an item: save the plan along with the name and the repairs, make
+// the repairs in order, and delete the item last. README.md says how to carry on after a stop.
 // `freed` is the fall in the stored size. It's negative if the repairs take more than the item did.
 pub data Removal { repairs: List<Repair>, freed: Int }
 

@@ -24,13 +24,19 @@ pub fn make_delta(base: Str, target: Str) -> List<u8> {
   bytes.encode(steps)
 }
 
-pub fn apply_delta(base: Str, delta: [u8]) -> Text {
-  steps = bytes.try_decode<List<Step>>(delta) else panic("the delta came from make_delta")
+// Returns none if the delta is damaged, or reuses lines that this base doesn't have.
+pub fn apply_delta(base: Str, delta: [u8]) -> Text? {
   lines = base.split('\n').list()
-  parts: List<Text> = steps.map(step => match step {
-    :reuse(start, end) => lines[start..end].join("\n")
-    :insert(line) => line
-  })
+  var parts = List<Text>()
+  for step in try bytes.try_decode<List<Step>>(delta) {
+    match step {
+      :reuse(start, end) if start <= end <= lines.size => parts.push(lines[start..end].join("\n"))
+      :reuse(_, _) => return none
+      :insert(line) => parts.push(line)
+    }
+  }
 
   parts.join("\n")
 }
+
+expect apply_delta("", make_delta("a\nb", "a\nb")) is none

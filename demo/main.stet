@@ -1,24 +1,7 @@
 // Stores twelve drafts of a novel under a plan, removes one, and rebuilds the rest.
-import deltabase { Item, Options, Sketch, Storage }
+import deltabase { Item, Options, Sketch }
 import ./lines
-
-// Each delta is kept with its base's name, so the store can be read even partway through repairs.
-type File { base: Text?, data: List<u8> }
-type Store { files: Map<Text, File> = Map() }
-
-fn Store.write(edit self, name: Str, text: Str, storage: Storage) {
-  @files[name] = match storage {
-    :whole => File { base: none, data: copy text.bytes }
-    :delta(delta) => File { base: delta.base, data: lines.make_delta(@read(delta.base), text) }
-  }
-}
-
-// allow(may-not-terminate): a plan has no cycles, and no chain is longer than its max_depth.
-fn Store.read(self, name: Str) -> Text {
-  file = @files[name]
-  base = file.base else return file.data.utf8_lossy()
-  lines.apply_delta(@read(base), file.data)
-}
+import ./store { Drive, MemoryDrive, Store }
 
 // Each draft rewrites three of the sixty paragraphs.
 fn write_drafts() -> Map<Text, Text> {
@@ -44,15 +27,13 @@ fn main() {
     reads: if name == "draft-12" { 50 } else { 0 },  // People mostly open the latest.
   })
 
-  var plan = deltabase.plan(
+  plan = deltabase.plan(
     items,
     (base, target) => lines.make_delta(drafts[base], drafts[target]).size,
     Options { max_depth: 3 },
   )
 
-  var store = Store {}
   for entry in plan.entries() {
-    store.write(entry.name, drafts[entry.name], entry.storage)
     Console.print("{entry.name.pad_end(8)}  depth {entry.depth}  {entry.storage}")
   }
 
@@ -60,22 +41,21 @@ fn main() {
     "Stored {plan.whole_size()} bytes in {plan.stored_size()}, saving {plan.savings()}."
   )
 
-  removal = plan.remove("draft-12", (base, target) => {
-    lines.make_delta(store.read(base), store.read(target)).size
-  })
-
-  Console.print("\nRemoving draft-12 frees {removal.freed} bytes, after these repairs:")
-  for repair in removal.repairs {
-    store.write(repair.name, store.read(repair.name), repair.storage)
-    Console.print("{repair.name.pad_end(8)}  {repair.storage}")
+  var drive = MemoryDrive {}
+  with Drive = edit drive {
+    var novel = Store.create(plan, drafts)
+    removal = novel.remove("draft-12")
+    Console.print("\nRemoving draft-12 frees {removal.freed} bytes, after these repairs:")
+    for repair in removal.repairs { Console.print("{repair.name.pad_end(8)}  {repair.storage}") }
   }
 
-  // The removed item goes last, since the others need it until they've been repaired.
-  store.files.swap_remove("draft-12")
-
-  intact = store.files.count((name, _) => store.read(name) == drafts[name])
-  used = store.files.values().sum(file => file.data.size)
-  Console.print(
-    "\nRebuilt {intact} of {store.files.size} drafts from {used} bytes. The plan said {plan.stored_size()}."
-  )
+  names = drive.files.keys()
+  used = drive.files.values().sum(file => file.data.size)
+  with Drive = edit drive {
+    planned = Store.open().plan.stored_size()
+    intact = names.count(name => store.read(name) == drafts[name])
+    Console.print(
+      "\nRebuilt {intact} of {names.size} drafts from {used} bytes. The plan said {planned}."
+    )
+  }
 }

@@ -1,0 +1,82 @@
+// A store of texts that follows a plan. It may stop between any two writes, and carry on later, in
+// the way that README.md describes.
+import bytes { Bytes }
+import deltabase { Plan, Repair, Storage }
+import ./lines
+
+// Each delta is kept with its base's name, so the store can be read even partway through repairs.
+pub data File { base: Text?, data: List<u8> }
+
+// All that outlives a stop. A change is made completely or not at all, and is safe once it returns.
+pub port Drive {
+  get(name: Str) -> File?
+  put(name: Str, file: File)
+
+  // Does nothing if the file has already gone.
+  delete(name: Str)
+  get_catalog() -> List<u8>
+  put_catalog(encoded: [u8])
+}
+
+// The plan, and what may still have to be done to make the files match it.
+data Catalog { plan: Plan, repairs: List<Repair> = [], doomed: Text? = none }
+Catalog is Bytes
+
+pub type Store { pub readonly plan: Plan }
+
+pub fn Store.create(take plan: Plan, texts: Map<Text, Text>) -> Store {
+  for entry in plan.entries() { write(entry.name, texts[entry.name], entry.storage) }
+  Drive.put_catalog(bytes.encode(Catalog { plan }))
+  Store { plan }
+}
+
+// Loads the plan, and finishes whatever a stop cut short.
+pub fn Store.open() -> Store {
+  catalog = bytes.try_decode<Catalog>(Drive.get_catalog()) else panic("the catalog is damaged")
+  if catalog.doomed is not none { finish(catalog) }
+  Store { plan: catalog.plan }
+}
+
+pub fn Store.remove(edit self, name: Str) -> deltabase.Removal {
+  removal = @plan.remove(name, (base, target) => lines.make_delta(read(base), read(target)).size)
+
+  // This is saved before any file changes, since the old plan is wrong from the first repair on.
+  catalog = Catalog { plan: @plan, repairs: removal.repairs, doomed: name }
+  Drive.put_catalog(bytes.encode(catalog))
+  finish(catalog)
+  removal
+}
+
+// It does no harm to repeat any of these steps.
+fn finish(catalog: Catalog) {
+  for repair in catalog.repairs { write(repair.name, read(repair.name), repair.storage) }
+
+  // The removed item goes last, since the others need it until they've been repaired.
+  if catalog.doomed is some(name) { Drive.delete(name) }
+  Drive.put_catalog(bytes.encode(Catalog { plan: catalog.plan }))
+}
+
+// allow(may-not-terminate): a plan has no cycles, and repairs that are made in order add none.
+pub fn read(name: Str) -> Text {
+  file = Drive.get(name) else panic("{name} is missing")
+  base = file.base else return file.data.utf8_lossy()
+  lines.apply_delta(read(base), file.data) else panic("{name} is damaged")
+}
+
+fn write(name: Str, text: Str, storage: Storage) {
+  Drive.put(name, match storage {
+    :whole => File { base: none, data: copy text.bytes }
+    :delta(delta) => File { base: delta.base, data: lines.make_delta(read(delta.base), text) }
+  })
+}
+
+// Stands in for a folder or a bucket.
+pub data MemoryDrive { files: Map<Text, File> = Map(), catalog: List<u8> = [] }
+
+pub MemoryDrive is Drive {
+  fn get(self, name: Str) -> File? { copy @files.get(name) }
+  fn put(edit self, name: Str, file: File) { @files[name] = file }
+  fn delete(edit self, name: Str) { @files.swap_remove(name) }
+  fn get_catalog(self) -> List<u8> { copy @catalog }
+  fn put_catalog(edit self, encoded: [u8]) { @catalog = copy encoded }
+}
