@@ -54,8 +54,8 @@ demo/main.stet goes further: it stores real deltas, removes a draft safely and r
 
 Give a popular item a count of `reads`, which is 0 by default. The planner looks for the lowest sum of `stored size + step_cost * reads * depth` over all items. If you know which items are related, list them in that order, since it breaks ties between sketches. Sketch content before you compress or encrypt it.
 
-## Removing an item safely
-The old plan is wrong from the first repair on, and a store that starts again from it can strand an item. So save first:
+## Changing a store safely
+The old plan is wrong from the first repair on, and a store that starts again from it can strand an item. So to remove one, save first:
 
 1. Call `plan.remove`. In one write, save the plan with a note of the removed name and the `repairs`.
 2. Make the repairs in the order given.
@@ -64,7 +64,9 @@ The old plan is wrong from the first repair on, and a store that starts again fr
 
 **Whenever you start,** load the plan. If it has a note, do steps 2 to 4 again, from the first repair, before you change anything else. If a write fails, start again in the same way. Repeating those steps does no harm, and needs no measuring.
 
-Each write has to be all or nothing, and durable before the next begins. Keep each delta's base name with the delta, and read by those names, since `plan.chain` only matches the store once the repairs are made. Then every other item can be rebuilt within the depth limit, wherever you stop. demo/store.stet does all of this.
+Each write has to be all or nothing, and durable before the next begins. Keep each delta's base name with the delta, and read by those names, since `plan.chain` only matches the store once the repairs are made. Then every other item can be rebuilt within the depth limit, wherever you stop.
+
+**To move to a new plan,** first store any new items whole. Then follow the same steps with nothing to delete, and take the entries that changed, in the order of `entries()`, as the repairs. Every item can be rebuilt throughout, though a chain may be over the depth limit until you finish. demo/store.stet does all of this.
 
 ## What's proved
 - In every plan, whether it's new, loaded or has had items removed, each item leads back to a whole copy within the depth limit and without a cycle, and `chain` returns that route.

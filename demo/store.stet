@@ -1,7 +1,7 @@
 // A store of texts that follows a plan. It may stop between any two writes, and carry on later, in
 // the way that README.md describes.
 import bytes { Bytes }
-import deltabase { Plan, Repair, Storage }
+import deltabase { Item, Plan, Repair, Sketch, Storage }
 import ./lines
 
 // Each delta is kept with its base's name, so the store can be read even partway through repairs.
@@ -33,18 +33,38 @@ pub fn Store.create(take plan: Plan, texts: Map<Text, Text>) -> Store {
 // Loads the plan, and finishes whatever a stop cut short.
 pub fn Store.open() -> Store {
   catalog = bytes.try_decode<Catalog>(Drive.get_catalog()) else panic("the catalog is damaged")
-  if catalog.doomed is not none { finish(catalog) }
+  if catalog.doomed is not none or not catalog.repairs.is_empty() { finish(catalog) }
   Store { plan: catalog.plan }
 }
 
 pub fn Store.remove(edit self, name: Str) -> deltabase.Removal {
   removal = @plan.remove(name, (base, target) => lines.make_delta(read(base), read(target)).size)
+  carry_out(Catalog { plan: @plan, repairs: removal.repairs, doomed: name })
+  removal
+}
 
-  // This is saved before any file changes, since the old plan is wrong from the first repair on.
-  catalog = Catalog { plan: @plan, repairs: removal.repairs, doomed: name }
+// Takes in a new text by planning again, which may change how any of the others is stored.
+pub fn Store.add(edit self, name: Str, text: Str) {
+  items = @plan.items() + [Item { name, size: text.size, sketch: Sketch.of(text) }]
+  plan = deltabase.plan(items, (base, target) => {
+    from: Text = if base == name { text } else { read(base) }
+    to: Text = if target == name { text } else { read(target) }
+    lines.make_delta(from, to).size
+  }, @plan.options)
+
+  write(name, text, :whole)
+  repairs = plan.entries()
+    .filter(entry => entry.storage != (@plan.get(entry.name)?.storage else :whole))
+    .map(entry => Repair { name: entry.name, storage: entry.storage })
+
+  carry_out(Catalog { plan, repairs })
+  @plan = plan
+}
+
+fn carry_out(catalog: Catalog) {
+  // This is saved before any repair, since the old plan is wrong from the first one on.
   Drive.put_catalog(bytes.encode(catalog))
   finish(catalog)
-  removal
 }
 
 // It does no harm to repeat any of these steps.

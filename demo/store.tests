@@ -42,6 +42,16 @@ fn stops_while_removing(drive: MemoryDrive, name: Str) -> List<MemoryDrive> {
   recorder.stops
 }
 
+fn stops_while_adding(drive: MemoryDrive, name: Str, text: Str) -> List<MemoryDrive> {
+  var recorder = recording(drive)
+  with Drive = edit recorder {
+    var store = Store.open()
+    store.add(name, text)
+  }
+
+  recorder.stops
+}
+
 fn created(plan: Plan, texts: Map<Text, Text>) -> MemoryDrive {
   var drive = MemoryDrive {}
   with Drive = edit drive { _ = Store.create(plan, texts) }
@@ -74,15 +84,14 @@ fn expect_settled(drive: MemoryDrive) {
   expect drive.files.values().sum(file => file.data.size) == catalog.plan.stored_size()
 }
 
-// Starts again from each stop, and from each point where that could stop too. A change that was
-// begun is finished, and leaves the drive just as if the store hadn't stopped.
+// Starts again from each stop after a change's plan was saved, and from each point where that could
+// stop too. The change is finished, and leaves the drive just as if the store hadn't stopped.
 fn expect_carries_on(stops: [MemoryDrive], kept: Map<Text, Text>, max_depth: Size) {
-  (before, after) = (stops[0], stops[stops.size - 1])
-  expect_settled(before)
+  after = stops[stops.size - 1]
   expect_settled(after)
   for stop in stops {
     again = stops_while_opening(stop)
-    expect again.last() == if stop == before { before } else { after }
+    expect again.last() == after
     for drive in again {
       expect_readable(drive, kept, max_depth)
 
@@ -144,8 +153,31 @@ test "a store carries on from every point where a removal could stop" (
     name = copy texts.keys()[rng.below(texts.size)]
     texts.swap_remove(name)
     stops = stops_while_removing(drive, name)
-    expect_carries_on(stops, texts, options.max_depth)
+    expect_settled(drive)
+    expect stops_while_opening(drive) == [drive]
+    expect_carries_on(stops[1..], texts, options.max_depth)
     drive = stops[stops.size - 1]
     expect drive.files.size == texts.size
+  }
+}
+
+test "a store carries on from every point where a move to a new plan could stop" (
+  seed: Int,
+  depth: u8,
+) {
+  var rng = random.new(seed), texts = Map<Text, Text>()
+  var drive = created(deltabase.plan_measured([], [], Options { max_depth: depth % 4 }), texts)
+  for name, text in family(8, edit rng) {
+    stops = stops_while_adding(drive, name, text)
+
+    // The first write is a whole copy that no plan knows of yet, so the caller has to add it again.
+    expect stops[1].catalog == drive.catalog
+    expect stops_while_adding(stops[1], name, text).last() == stops.last()
+
+    // Until the move is finished, a chain may be over the depth limit.
+    texts[name] = text
+    expect_carries_on(stops[2..], texts, texts.size)
+    drive = stops[stops.size - 1]
+    expect_readable(drive, texts, depth % 4)
   }
 }
