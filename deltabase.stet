@@ -118,12 +118,32 @@ pub fn Plan.get(self, name: Str) -> Entry? {
 
 // Lists every item, with each base before the items that depend on it.
 pub fn Plan.entries(self) -> List<Entry> {
+  // It lists just the plan's items, each once.
+  claim every entry in result { @get(entry.name) == entry }
+  claim every name, _ in @forest.nodes { result.any(entry => entry.name == name) }
+  claim result.all_distinct(entry => entry.name)
+
+  // A store that writes them in this order always has the base that it needs.
+  claim every at, entry in result {
+    if entry.storage is :delta(delta) {
+      any earlier in 0..at { result[earlier].name == delta.base }
+    }
+  }
+
+  // What it writes adds up to the totals.
+  claim @whole_size() == result.sum(entry => @size_of(entry.name))
+  claim @stored_size() == result.sum(entry => {
+    if entry.storage is :delta(delta) { delta.size } else { @size_of(entry.name) }
+  })
+
   @forest.names_by_depth().map(name => entry_of(@forest.nodes[name]))
 }
 
 // Returns the items that are still in the plan, in the order you gave them. To take in new items,
 // add them to this list and plan again.
 pub fn Plan.items(self) -> List<Item> {
+  claim is_permutation(result, @forest.nodes.values().map(node => node.item))
+
   @forest.nodes.values().sorted_by(node => node.position).map(node => node.item)
 }
 
@@ -160,6 +180,8 @@ pub fn Plan.savings(self) -> Int {
 
   @forest.whole_size - @forest.stored_size
 }
+
+spec fn Plan.size_of(self, name: Text) -> Int { @forest.item(name)?.size else 0 }
 
 fn entry_of(node: Node) -> Entry {
   Entry { name: node.item.name, storage: node.storage, depth: node.depth }

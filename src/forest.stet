@@ -216,7 +216,18 @@ pub fn Forest.subtree(self, name: Str) -> List<Text> {
 
 // Lists the items by depth, so that each base comes before its dependents, and then by position.
 pub fn Forest.names_by_depth(self) -> List<Text> {
-  @nodes.map((name, node) => (node.depth, node.position, copy name)).sorted().map(key => key.2)
+  claim is_permutation(result, @nodes.keys())
+  claim every name in result { @nodes.has(name) }
+  claim every j in 0..result.size {
+    every i in 0..j {
+      result[i] != result[j] and @nodes[result[i]].depth <= @nodes[result[j]].depth
+    }
+  }
+
+  keys = @nodes.map((name, node) => (node.depth, node.position, copy name))
+  prove keys.map(key => key.2) == @nodes.keys()
+  proof permutation_map(keys.sorted(), keys, key => key.2)
+  keys.sorted().map(key => key.2)
 }
 
 // Returns what to read to rebuild an item: a whole copy, and then each delta up to the item's own.
