@@ -43,10 +43,17 @@ pub fn plan<E>(
     result.options == options and planning.holds_exactly(result.forest, items)
   }
 
+  // Each delta has the size that `measure` returned for that pair.
+  claim if succeeds {
+    every name, node in result.forest.nodes {
+      if node.storage is :delta(delta) { planning.was_answered(delta.base, name, delta.size) }
+    }
+  }
+
   measurements = shortlist(items, options).map(pair => Measurement {
     base: pair.base,
     target: pair.target,
-    size: measure(pair.base, pair.target),
+    size: planning.ask(pair.base, pair.target, measure),
   })
 
   plan_measured(items, measurements, options)
@@ -99,6 +106,19 @@ pub fn Plan.remove<E>(edit self, name: Str, measure: fn(Str, Str) -> Size fails 
       other == name
         or @get(other)?.storage
           == forest.storage_after(result.repairs, other, (old self).get(other)?.storage)
+    }
+  }
+
+  // Only the removed item's direct dependents are repaired, and with deltas that were measured.
+  claim if succeeds {
+    every repair in result.repairs { (old @forest).is_based_on(repair.name, name) }
+  }
+
+  claim if succeeds {
+    every repair in result.repairs {
+      if repair.storage is :delta(delta) {
+        planning.was_answered(delta.base, repair.name, delta.size)
+      }
     }
   }
 

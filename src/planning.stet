@@ -63,6 +63,13 @@ pub fn likely_pairs(items: [Item], options: Options) -> List<Pair> fails Problem
   pairs
 }
 
+// Every call of the caller's `measure` goes through here, so that claims can speak of its answers.
+pub fn ask<E>(base: Str, target: Str, measure: fn(Str, Str) -> Size fails E) -> Size fails E {
+  claim if succeeds { measure(base, target) returns size and size == result }
+
+  measure(base, target)
+}
+
 pub fn grow_forest(items: [Item], measurements: [Measurement], options: Options) -> Forest
     fails Problem {
   claim succeeds == can_be_planned(items, measurements)
@@ -201,4 +208,9 @@ spec fn are_measured(members: [Member], items: [Item], measurements: [Measuremen
         and has_measurement(measurements, items[choice.base].name, items[at].name, choice.size)
     }
   }
+}
+
+// During this call, `measure` was asked about that pair, and answered with that size.
+pub spec fn was_answered(base: Str, target: Str, size: Int) -> Bool {
+  any ask(from, to, _) returned answer { from == base and to == target and answer == size }
 }

@@ -12,6 +12,18 @@ pub fn find_repairs<E>(
   options: Options,
   measure: fn(Str, Str) -> Size fails E,
 ) -> List<Repair> fails E {
+  claim if succeeds {
+    every repair in result { forest.is_based_on(repair.name, removed) }
+  }
+
+  claim if succeeds {
+    every repair in result {
+      if repair.storage is :delta(delta) {
+        planning.was_answered(delta.base, repair.name, delta.size)
+      }
+    }
+  }
+
   descendants = forest.subtree(removed)[1..].map(name => forest.nodes[name])
   if descendants.is_empty() { return [] }
   chain = forest.chain(removed) else panic("the removed item is in the forest")
@@ -26,13 +38,27 @@ pub fn find_repairs<E>(
   items = family.map(node => node.item)
   bases = bases_to_measure(items[..near.size], forest.nodes[removed], options)
 
+  prove every node in descendants { forest.nodes.get(node.item.name) == node }
+  prove every node in near { forest.nodes.get(node.item.name) == node }
+  prove every node in family { forest.nodes.get(node.item.name) == node }
+
   var measurements = List<Measurement>(), pinned = Set<Size>()
   for index, node in family {
+    invariant every at in 0..index {
+      pinned.has(at) or forest.is_based_on(items[at].name, removed)
+    }
+
+    invariant every known in measurements {
+      if forest.is_based_on(known.target, removed) {
+        planning.was_answered(known.base, known.target, known.size)
+      }
+    }
+
     target = items[index].name[..]
     if node.base() == removed {
       for at in bases[index] {
         base = items[at].name[..]
-        measurements.push(Measurement { base, target, size: measure(base, target) })
+        measurements.push(Measurement { base, target, size: planning.ask(base, target, measure) })
       }
     } else {
       pinned.add(index)
