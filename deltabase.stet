@@ -109,6 +109,13 @@ pub fn Plan.remove<E>(edit self, name: Str, measure: fn(Str, Str) -> Size fails 
     }
   }
 
+  // A store may stop after any of the repairs, and still rebuild every item within the depth limit.
+  claim if succeeds {
+    every stop in 0..=result.repairs.size {
+      (old @forest).is_readable_after(result.repairs[..stop])
+    }
+  }
+
   // Only the removed item's direct dependents are repaired, and with deltas that were measured.
   claim if succeeds {
     every repair in result.repairs { (old @forest).is_based_on(repair.name, name) }

@@ -2,6 +2,8 @@
 //
 // The only changes are adding a leaf and removing one, and anything larger is made of those. So the
 // code that searches for a good plan can't produce a broken one.
+part proofs/forest
+
 import bytes { Bytes }
 import ./sketch { Sketch }
 
@@ -189,11 +191,21 @@ pub fn Forest.remove(edit self, name: Str, repairs: [Repair]) {
     other == name or @storage(other) == storage_after(repairs, other, (old self).storage(other))
   }
 
+  claim every stop in 0..=repairs.size { (old self).is_readable_after(repairs[..stop]) }
+
   spec before = self
-  for repair in repairs {
+  proof stays_readable(before, self, repairs[..0])
+  for at, repair in repairs {
+    invariant @max_depth == before.max_depth
     invariant every key: Text { @item(key) == before.item(key) }
+    invariant every key: Text {
+      @storage(key) == storage_after(repairs[..at], key, before.storage(key))
+    }
+
+    invariant every stop in 0..=at { before.is_readable_after(repairs[..stop]) }
 
     @repair(repair)
+    proof stays_readable(before, self, repairs[..at + 1])
   }
 
   _ = @remove_leaf(name)
@@ -278,4 +290,16 @@ pub spec fn storage_after(repairs: [Repair], name: Text, before: Storage?) -> St
   } else {
     storage_after(repairs[..repairs.size - 1], name, before)
   }
+}
+
+// A store that matched this forest, and has made just these repairs, can rebuild every item within
+// the depth limit.
+pub spec fn Forest.is_readable_after(self, made: [Repair]) -> Bool {
+  every name, _ in @nodes { @can_rebuild(made, name, @max_depth) }
+}
+
+pub spec fn Forest.can_rebuild(self, made: [Repair], name: Text, steps: Int) -> Bool {
+  storage = storage_after(made, name, @storage(name)) else return false
+  :delta(delta) = storage else return true
+  steps > 0 and @can_rebuild(made, delta.base, steps - 1)
 }
