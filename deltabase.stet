@@ -43,6 +43,12 @@ pub fn plan<E>(
     result.options == options and planning.holds_exactly(result.forest, items)
   }
 
+  // It asks about each pair on the shortlist, once, and about nothing else.
+  claim if succeeds {
+    planning.ask.calls.size == shortlist(items, options).size
+      and every pair in shortlist(items, options) { planning.ask(pair.base, pair.target) called }
+  }
+
   // Each delta has the size that `measure` returned for that pair.
   claim if succeeds {
     every name, node in result.forest.nodes {
@@ -62,6 +68,9 @@ pub fn plan<E>(
 // Returns the pairs that are worth measuring, grouped by target. Use it with `plan_measured` to
 // measure them in parallel or in batches.
 pub fn shortlist(items: [Item], options: Options = Options {}) -> List<Pair> fails Problem {
+  claim succeeds == planning.can_be_planned(items, [])
+  claim if succeeds { planning.is_within_budget(result, items, options) }
+
   planning.likely_pairs(items, options)
 }
 

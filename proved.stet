@@ -1,6 +1,7 @@
 // This file is only here for its proofs. A function that takes a closure is proved for the closures
 // that it's given, so these pass one that may give any answer or fail.
 import ./deltabase { Item, Options, Plan }
+import ./src/planning
 
 pub type Answers = Map<(Text, Text), Size>
 pub data Unmeasured {}
@@ -11,6 +12,13 @@ fn look_up(answers: Answers, base: Str, target: Str) -> Size {
 
 pub fn plan_with_any_answers(items: [Item], answers: Answers, options: Options) -> Plan {
   deltabase.plan(items, (base, target) => look_up(answers, base, target), options)
+}
+
+// If measuring doesn't fail, any list can be planned, unless a name repeats or the sizes overflow.
+pub fn plan_any_list(items: [Item], answers: Answers, other_size: Size, options: Options) -> Plan {
+  claim succeeds == planning.can_be_planned(items, [])
+
+  deltabase.plan(items, (base, target) => answers.get((base, target)) else other_size, options)
 }
 
 // If measuring doesn't fail, any item that's in the plan can be removed.

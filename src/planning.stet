@@ -48,6 +48,9 @@ fn index_items(items: [Item]) -> Map<Str, Size> fails Problem {
 }
 
 pub fn likely_pairs(items: [Item], options: Options) -> List<Pair> fails Problem {
+  claim succeeds == can_be_planned(items, [])
+  claim if succeeds { is_within_budget(result, items, options) }
+
   // A list that can't be planned is refused before the caller spends time on measuring it.
   _ = index_items(items)
 
@@ -55,7 +58,26 @@ pub fn likely_pairs(items: [Item], options: Options) -> List<Pair> fails Problem
   if options.max_depth == 0 { return pairs }
   weights = items.map(item => options.weight(item.reads, item.size))
   for target, bases in shortlist.likely_bases(items, weights, options.candidates) {
-    for base in bases {
+    invariant pairs.all_distinct(pair => pair) and are_among(pairs, items)
+    invariant every at in 0..items.size {
+      count_for(pairs, items[at].name) <= if at < target { options.candidates } else { 0 }
+    }
+
+    for done, base in bases {
+      invariant pairs.all_distinct(pair => pair) and are_among(pairs, items)
+      invariant every at in 0..items.size {
+        count_for(pairs, items[at].name)
+          <= if at < target { options.candidates } else if at == target { done } else { 0 }
+      }
+
+      invariant every pair in pairs {
+        if pair.target == items[target].name {
+          any at in 0..done {
+            bases[at] < items.size and items[bases[at]].name == pair.base
+          }
+        }
+      }
+
       pairs.push(Pair { base: items[base].name, target: items[target].name })
     }
   }
@@ -214,3 +236,18 @@ spec fn are_measured(members: [Member], items: [Item], measurements: [Measuremen
 pub spec fn was_answered(base: Str, target: Str, size: Int) -> Bool {
   any ask(from, to, _) returned answer { from == base and to == target and answer == size }
 }
+
+// The pairs are of these items, none comes twice, and no item has more than `candidates` bases.
+pub spec fn is_within_budget(pairs: [Pair], items: [Item], options: Options) -> Bool {
+  pairs.all_distinct(pair => pair)
+    and (every item in items { count_for(pairs, item.name) <= options.candidates })
+    and are_among(pairs, items)
+}
+
+spec fn are_among(pairs: [Pair], items: [Item]) -> Bool {
+  every pair in pairs {
+    items.any(item => item.name == pair.base) and items.any(item => item.name == pair.target)
+  }
+}
+
+spec fn count_for(pairs: [Pair], target: Str) -> Int { pairs.count(pair => pair.target == target) }

@@ -25,6 +25,9 @@ type Match { index: Size, similarity: F64 }
 // Returns at most `limit` bases for each item, as indexes, with the most similar first. Heavier
 // items are preferred as hubs.
 pub fn likely_bases(items: [Item], weights: [Int], limit: Size) -> List<List<Size>> {
+  claim result.size == items.size
+  claim every bases in result { bases.size <= limit and bases.all_distinct(base => base) }
+
   ranks = List.filled_by(items.size, index => (weights[index], splitmix.mix(u64(index))))
   bins = List.filled_by(bin_count, bin => index_bin(items, ranks, bin))
   var seen_by = List.filled(items.size, -1)
@@ -63,6 +66,8 @@ fn index_bin(items: [Item], ranks: [(Int, u64)], bin: Size) -> Bin {
 // Returns each of the target's buckets' leaders, and about `budget` other members. The smallest
 // buckets go first, since rare content says most about which items are closely related.
 fn related_items(bins: [Bin], target: Size, budget: Int, edit seen_by: [Int]) -> List<Size> {
+  claim result.all_distinct(index => index)
+
   var shared = List<(Bucket, Size)>()
   for at, bin in bins {
     if bin.bucket_of[target].size > 0 { shared.push((bin.bucket_of[target], at)) }
@@ -73,9 +78,15 @@ fn related_items(bins: [Bin], target: Size, budget: Int, edit seen_by: [Int]) ->
   var related = List<Size>(), from_buckets = 0
   seen_by[target] = target
   for (bucket, at) in shared {
+    invariant related.all_distinct(index => index)
+    invariant every index in related { index < seen_by.size and seen_by[index] == target }
+
     if from_buckets < budget {
       members = bins[at].members[bucket.start..Int(bucket.start) + bucket.size]
       for index in members_around(members, target, budget / 2) {
+        invariant related.all_distinct(index => index)
+        invariant every index in related { index < seen_by.size and seen_by[index] == target }
+
         if replace(edit seen_by[index], target) != target {
           related.push(index)
           from_buckets += 1
@@ -98,6 +109,9 @@ fn members_around(members: [u32], target: Size, reach: Int) -> [u32] {
 // Gives up to half of the places to hubs, evenly spread from the farthest to the nearest, and the
 // rest to the closest matches. The matches have to be sorted, closest first.
 fn pick(matches: [Match], ranks: [(Int, u64)], target: Size, limit: Size) -> List<Size> {
+  claim result.size <= limit
+  claim if matches.all_distinct(found => found.index) { result.all_distinct(index => index) }
+
   if matches.size <= limit { return matches.map(found => found.index) }
 
   hub_places = limit / 2
