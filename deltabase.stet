@@ -138,6 +138,9 @@ pub fn Plan.remove<E>(edit self, name: Str, measure: fn(Str, Str) -> Size fails 
     }
   }
 
+  // It measures no more than `candidates` bases for an item, and no pair twice.
+  claim if succeeds { planning.kept_to_budget(@options) }
+
   if not @forest.nodes.has(name) { fail Problem.unknown_name(name) }
   repairs = removal.find_repairs(@forest, name, @options, measure)
   size_before = @forest.stored_size

@@ -251,3 +251,11 @@ spec fn are_among(pairs: [Pair], items: [Item]) -> Bool {
 }
 
 spec fn count_for(pairs: [Pair], target: Str) -> Int { pairs.count(pair => pair.target == target) }
+
+// During this call, `measure` was asked about no pair twice, and no more than `candidates` bases
+// for any item.
+pub spec fn kept_to_budget(options: Options) -> Bool {
+  (every target: Text { ask(_, target).calls.size <= options.candidates }) and every base: Text {
+    every target: Text { ask(base, target).calls.size <= 1 }
+  }
+}

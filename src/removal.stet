@@ -24,6 +24,8 @@ pub fn find_repairs<E>(
     }
   }
 
+  claim if succeeds { planning.kept_to_budget(options) }
+
   descendants = forest.subtree(removed)[1..].map(name => forest.nodes[name])
   if descendants.is_empty() { return [] }
   chain = forest.chain(removed) else panic("the removed item is in the forest")
@@ -42,6 +44,9 @@ pub fn find_repairs<E>(
   prove every node in near { forest.nodes.get(node.item.name) == node }
   prove every node in family { forest.nodes.get(node.item.name) == node }
 
+  // The names can't repeat, but that's only known once `choose_storage` has taken them.
+  spec has_no_repeats = items.all_distinct(item => item.name)
+
   var measurements = List<Measurement>(), pinned = Set<Size>()
   for index, node in family {
     invariant every at in 0..index {
@@ -54,9 +59,26 @@ pub fn find_repairs<E>(
       }
     }
 
+    invariant if has_no_repeats { planning.kept_to_budget(options) }
+    invariant if has_no_repeats {
+      every later in index..items.size { planning.ask(_, items[later].name) never called }
+    }
+
     target = items[index].name[..]
     if node.base() == removed {
-      for at in bases[index] {
+      for done, at in bases[index] {
+        invariant if has_no_repeats { planning.kept_to_budget(options) }
+        invariant if has_no_repeats {
+          every later in index + 1..items.size { planning.ask(_, items[later].name) never called }
+        }
+
+        invariant if has_no_repeats { planning.ask(_, target).calls.size == done }
+        invariant if has_no_repeats {
+          every later in bases[index][done..] {
+            if later < items.size { planning.ask(items[later].name, target) never called }
+          }
+        }
+
         base = items[at].name[..]
         measurements.push(Measurement { base, target, size: planning.ask(base, target, measure) })
       }
@@ -80,6 +102,10 @@ pub fn find_repairs<E>(
 // The removed item's own base gets a place on every shortlist, whatever the sketches say, since it
 // leaves room for any orphan's descendants.
 fn bases_to_measure(items: [Item], removed: Node, options: Options) -> List<List<Size>> {
+  claim every bases in result {
+    bases.size <= options.candidates and bases.all_distinct(base => base)
+  }
+
   weights = items.map(item => options.weight(item.reads, item.size))
   old_base = items.find_where(item => removed.base() == item.name)
   if old_base is some(at) and options.candidates > 0 {
