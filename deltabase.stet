@@ -231,23 +231,67 @@ fn entry_of(node: Node) -> Entry {
 data SavedPlan { options: Options, rows: List<SavedRow> }
 data SavedRow { item: Item, position: Size, storage: Storage }
 
+// The rows have each of the plan's items once, and after its base.
+spec fn SavedPlan.describes(self, original: Plan) -> Bool {
+  nodes = original.forest.nodes
+  @options == original.options
+    and @rows.all_distinct(row => row.item.name)
+    and @rows.sum(row => row.item.size) == original.forest.whole_size
+    and (every name, _ in nodes { @rows.any(row => row.item.name == name) })
+    and every at, row in @rows {
+      nodes.get(row.item.name) is some(node)
+        and node.item == row.item
+        and node.position == row.position
+        and node.storage == row.storage
+        and if row.storage is :delta(delta) {
+          any earlier in 0..at { @rows[earlier].item.name == delta.base }
+        }
+    }
+}
+
 pub Plan is Bytes
 
 pub Plan is StandIn {
   fn stand_in(self) -> SavedPlan {
+    claim result.describes(self)
+
     rows = @forest.names_by_depth().map(name => {
       node = @forest.nodes[name]
       SavedRow { item: node.item, position: node.position, storage: node.storage }
     })
 
+    prove rows.sum(row => row.item.size) == @forest.names_by_depth().sum(name => @size_of(name))
+    prove @forest.nodes.keys().sum(name => @size_of(name)) == @forest.whole_size
     SavedPlan { options: @options, rows }
   }
 
   rejection = "must give each item one valid way back to a whole copy"
 
   fn from_stand_in(take saved: SavedPlan) -> Plan? {
+    // What was saved from a plan is never rejected, and gives that plan back.
+    claim every original: Plan {
+      if saved.describes(original) {
+        result is some(loaded) and loaded.options == original.options and every name: Text {
+          loaded.forest.nodes.get(name) == original.forest.nodes.get(name)
+        }
+      }
+    }
+
     var restored = Forest.new(saved.options.max_depth)
-    for row in saved.rows {
+    for at, row in saved.rows {
+      invariant restored.max_depth == saved.options.max_depth
+      invariant restored.whole_size == saved.rows[..at].sum(done => done.item.size)
+      invariant every done in 0..at { restored.nodes.has(saved.rows[done].item.name) }
+      invariant every name, _ in restored.nodes {
+        any done in 0..at { saved.rows[done].item.name == name }
+      }
+
+      invariant every original: Plan {
+        if saved.describes(original) {
+          every name, node in restored.nodes { original.forest.nodes.get(name) == node }
+        }
+      }
+
       if not restored.can_add(row.item, row.storage) { return none }
       restored.add_leaf(row.item, row.position, row.storage)
     }

@@ -98,8 +98,10 @@ pub fn Forest.can_add(self, item: Item, storage: Storage) -> Bool {
 pub fn Forest.add_leaf(edit self, take item: Item, position: Size, take storage: Storage) {
   require @can_add(item, storage)
   claim @max_depth == old @max_depth and @nodes.size == old @nodes.size + 1
+  claim @whole_size == old @whole_size + (old item).size
   claim @nodes.get((old item).name) is some(node)
     and node.item == old item
+    and node.position == position
     and node.storage == old storage
   claim every other: Text {
     other == (old item).name or @nodes.get(other) == (old @nodes).get(other)
