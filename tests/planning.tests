@@ -1,4 +1,4 @@
-import deltabase { Entry, Measurement, Options, plan_measured }
+import deltabase { Entry, Measurement, Options, Problem, Storage, plan_measured }
 import ./helpers { blank, delta_from, expect_sound }
 
 fn measured(base: Str, target: Str, size: Size) -> Measurement {
@@ -75,9 +75,34 @@ test "any measurements give a sound plan, in which no item's reads cost more tha
   measurements = pairs.map(((a, b, size)) => measured(items[a].name, items[b].name, size))
   plan = plan_measured(items, measurements, Options { max_depth, step_cost })
   expect_sound(plan, items, measurements)
+  expect plan_measured(items, measurements.reversed(), plan.options).entries() == plan.entries()
   for item in items {
     if plan.get(item.name) is some(entry) and entry.storage is :delta(delta) {
       expect item.reads * step_cost * entry.depth <= item.size - delta.size
     }
   }
+}
+
+test "the defaults are those that README.md gives" {
+  expect plan_measured([], []).options == Options { max_depth: 10, step_cost: 100, candidates: 8 }
+}
+
+test "problems and ways of storing are put in words" {
+  expect "{Problem.duplicate_name("a")}" == "more than one item is named a"
+  expect "{Problem.unknown_name("a")}" == "no item is named a"
+  expect "{Problem.too_large}" == "the items' sizes add up to more than 9223372036854775807 bytes"
+  expect "{Storage.whole}" == "whole" and "{delta_from("a", 2)}" == "2 bytes from a"
+}
+
+test "names that differ in any byte are different items" {
+  items = ["a", "A", "a ", "", "\u{e9}", "e\u{301}"].map(name => blank(name))
+  pairs = [measured("", "A", 1), measured("\u{e9}", "e\u{301}", 2)]
+  plan = plan_measured(items, pairs)
+  expect_sound(plan, items, pairs)
+  expect plan.savings() == 99 + 98
+}
+
+test "entries at the same depth are in the caller's order" {
+  plan = plan_measured([blank("c"), blank("a"), blank("b")], [])
+  expect plan.entries().map(entry => entry.name) == ["c", "a", "b"]
 }

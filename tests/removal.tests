@@ -84,6 +84,22 @@ test "a popular orphan is offered to all the others, and takes the whole copy's 
   expect plan.entries().filter(entry => entry.depth == 0).map(entry => entry.name) == ["{popular}"]
 }
 
+test "among orphans that look the same, the caller's order decides which are measured" {
+  names = ["center", "e", "a", "d", "b", "c"]
+  var plan = star_of(names.map(name => lookalike(name)), Options { candidates: 1 })
+
+  // This reorders the plan's own records of the items that remain.
+  _ = plan.remove("a", (_, _) => 10)
+
+  var asked = List<Text>()
+  _ = plan.remove("center", (base, target) => {
+    asked.push("{base} to {target}")
+    10
+  })
+
+  expect asked == ["d to e", "e to d", "d to b", "b to c"]
+}
+
 test "the removed item's own base is measured, however unlike it looks, unless candidates is 0" {
   candidates = each(0, 1, 2, 8)
   var plan = line_of(["a", "b", "c", "d"].map(name => blank(name)), Options { candidates })
@@ -94,6 +110,19 @@ test "the removed item's own base is measured, however unlike it looks, unless c
   })
 
   expect asked.join(", ") == if candidates == 0 { "" } else { "b to d" }
+}
+
+test "a removal changes nothing if measuring fails partway" {
+  fails_at = each(0..6)
+  items = ["a", "b", "c", "d"].map(name => lookalike(name))
+  var plan = star_of(items), calls = 0
+  expect plan.remove("a", (_, _) => {
+    if calls == fails_at { fail Offline {} }
+    calls += 1
+    10
+  }) fails Offline {}
+
+  expect plan.entries() == star_of(items).entries() and plan.items() == items
 }
 
 test "a removal that fails changes nothing" {
