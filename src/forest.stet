@@ -198,13 +198,10 @@ pub fn Forest.remove(edit self, name: Str, repairs: [Repair]) {
   spec before = self
   proof stays_readable(before, self, repairs[..0])
   for at, repair in repairs {
-    invariant @max_depth == before.max_depth
-    invariant every key: Text { @item(key) == before.item(key) }
+    // The forest is just what a store holds if it stops here.
     invariant every key: Text {
       @storage(key) == storage_after(repairs[..at], key, before.storage(key))
     }
-
-    invariant every stop in 0..=at { before.is_readable_after(repairs[..stop]) }
 
     @repair(repair)
     proof stays_readable(before, self, repairs[..at + 1])

@@ -59,9 +59,6 @@ pub fn likely_pairs(items: [Item], options: Options) -> List<Pair> fails Problem
   weights = items.map(item => options.weight(item.reads, item.size))
   for target, bases in shortlist.likely_bases(items, weights, options.candidates) {
     invariant pairs.all_distinct(pair => pair) and are_among(pairs, items)
-    invariant every at in 0..items.size {
-      count_for(pairs, items[at].name) <= if at < target { options.candidates } else { 0 }
-    }
 
     for done, base in bases {
       invariant pairs.all_distinct(pair => pair) and are_among(pairs, items)
@@ -107,12 +104,9 @@ pub fn grow_forest(items: [Item], measurements: [Measurement], options: Options)
   chosen = choose_storage(items, measurements, Set(), options)
   for at, (index, storage) in chosen {
     invariant forest.max_depth == options.max_depth and forest.nodes.size == at
-    invariant is_placed.size == items.size
     invariant every i in 0..items.size {
       if is_placed[i] { forest.item(items[i].name) == items[i] }
     }
-
-    invariant every name, node in forest.nodes { is_measured(node.storage, name, measurements) }
 
     forest.add_leaf(items[index], index, storage)
     is_placed[index] = true

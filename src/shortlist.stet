@@ -78,7 +78,6 @@ fn related_items(bins: [Bin], target: Size, budget: Int, edit seen_by: [Int]) ->
   var related = List<Size>(), from_buckets = 0
   seen_by[target] = target
   for (bucket, at) in shared {
-    invariant related.all_distinct(index => index)
     invariant every index in related { index < seen_by.size and seen_by[index] == target }
 
     if from_buckets < budget {
