@@ -44,9 +44,6 @@ pub fn find_repairs<E>(
   prove every node in near { forest.nodes.get(node.item.name) == node }
   prove every node in family { forest.nodes.get(node.item.name) == node }
 
-  // The names can't repeat, but that's only known once `choose_storage` has taken them.
-  spec has_no_repeats = items.all_distinct(item => item.name)
-
   var measurements = List<Measurement>(), pinned = Set<Size>()
   for index, node in family {
     invariant every at in 0..index {
@@ -59,25 +56,13 @@ pub fn find_repairs<E>(
       }
     }
 
-    invariant if has_no_repeats { planning.kept_to_budget(options) }
-    invariant if has_no_repeats {
-      every later in index..items.size { planning.ask(_, items[later].name) never called }
-    }
+    invariant is_on_budget(items, index, options)
 
     target = items[index].name[..]
     if node.base() == removed {
       for done, at in bases[index] {
-        invariant if has_no_repeats { planning.kept_to_budget(options) }
-        invariant if has_no_repeats {
-          every later in index + 1..items.size { planning.ask(_, items[later].name) never called }
-        }
-
-        invariant if has_no_repeats { planning.ask(_, target).calls.size == done }
-        invariant if has_no_repeats {
-          every later in bases[index][done..] {
-            if later < items.size { planning.ask(items[later].name, target) never called }
-          }
-        }
+        invariant is_on_budget(items, index + 1, options)
+        invariant is_partly_measured(items, target, bases[index], done)
 
         base = items[at].name[..]
         measurements.push(Measurement { base, target, size: planning.ask(base, target, measure) })
@@ -115,4 +100,23 @@ fn bases_to_measure(items: [Item], removed: Node, options: Options) -> List<List
   }
 
   shortlist.likely_bases(items, weights, options.candidates)
+}
+
+// The budget has been kept so far, and nothing has been measured for the items from `next` on. The
+// names can't repeat, but that's only known once `choose_storage` has taken them.
+spec fn is_on_budget(items: [Item], next: Int, options: Options) -> Bool {
+  if items.all_distinct(item => item.name) {
+    planning.kept_to_budget(options) and every later, item in items {
+      if later >= next { planning.ask(_, item.name) never called }
+    }
+  }
+}
+
+// The target has been measured `done` times, and not yet against the rest of its bases.
+spec fn is_partly_measured(items: [Item], target: Str, bases: [Size], done: Int) -> Bool {
+  if items.all_distinct(item => item.name) {
+    planning.ask(_, target).calls.size == done and every later, at in bases {
+      if later >= done and at < items.size { planning.ask(items[at].name, target) never called }
+    }
+  }
 }
