@@ -20,6 +20,7 @@
 
 ## Other rules
 - The same items in the same order, with the same options and measurements, give the same plan.
+- `entries` lists items by depth, and then in the order that I gave them.
 - Names are compared exactly, byte for byte.
 - A measurement of an item against itself, or one that's no smaller than its target, is never used.
   So to decline a pair, return the target's size or more. If a pair is given twice, the smaller

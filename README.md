@@ -66,24 +66,33 @@ The old plan is wrong from the first repair on, and a store that starts again fr
 
 Each write has to be all or nothing, and durable before the next begins. Keep each delta's base name with the delta, and read by those names, since `plan.chain` only matches the store once the repairs are made. Then every other item can be rebuilt within the depth limit, wherever you stop.
 
-**To move to a new plan,** first store any new items whole. Then follow the same steps with nothing to delete, and take the entries that changed, in the order of `entries()`, as the repairs. Every item can be rebuilt throughout, though a chain may be over the depth limit until you finish. demo/store.stet does all of this.
+**To move to a new plan,** first store any new items whole, and do that again if you stop before the plan is saved. Then follow the same steps with nothing to delete, and take the entries that changed, in the order of `entries()`, as the repairs. Every item can be rebuilt throughout, though a chain may be over the depth limit until you finish. demo/store.stet does all of this.
 
 ## What's proved
 - In every plan, whether it's new, loaded or has had items removed, each item leads back to a whole copy within the depth limit and without a cycle, and `chain` returns that route.
-- Every delta is smaller than its item. In a plan from `plan_measured`, it's one of the measurements that you gave.
-- A new plan has exactly your items. `plan_measured` fails only for a repeated or unknown name, or sizes that add up to more than an Int holds.
-- The totals are the exact sums over the plan's items, and the savings are never negative.
-- A removal keeps every other item, changes how they're stored only as its repairs say, and reports exactly what it freed. If it fails, the plan is unchanged.
+- Every delta is smaller than its item. One that `plan` or `remove` chooses has the size that `measure` returned for that pair, and one from `plan_measured` is among the measurements that you gave.
+- A new plan has exactly your items. Planning fails only if `measure` does, or for a repeated or unknown name, or sizes that add up to more than an Int holds.
+- `entries` lists just the plan's items, each once and after its base. `items` returns just those items too, with their sketches and reads.
+- The totals are the exact sums over `entries`, and the savings are never negative.
+- A call of `plan` or `remove` that succeeds has measured no more than `candidates` bases for an item, and no pair twice. `plan` measures just the pairs that `shortlist` returns.
+- A removal repairs only the removed item's direct dependents. It keeps every other item, changes how they're stored only as its repairs say, and reports exactly what it freed. If it fails, the plan is unchanged.
+- After each repair, if they're made in order, every item can be rebuilt within the depth limit.
+- The rows that a plan is saved as always load, and give the same options, items and ways of storing them.
 
-The search isn't proved. Its answer is checked on every call, one link and one repair at a time, so a bug in it would panic and not return a broken plan.
+Where the proofs stop:
+- They're about calls that return, and don't rule out a panic.
+- The search isn't proved. Its answer is checked on every call, one link and one repair at a time, and the rules above on chains, deltas and repairs rest on those checks. So a bug in it would panic and not return a broken plan.
+- They don't say that a plan is any good. One that stored everything whole would meet them.
+- `measure` is called through a one-line helper. That it passes the pair and the answer on unchanged is proved for a `measure` with no effects, and only tested for others.
 
 ## What's only tested
-- `plan` and `remove` measure no more than `candidates` bases for an item and no pair twice, and use the sizes that `measure` returned.
-- `entries` and `items` list the plan's contents in order, and a saved plan reads back the same.
-- A store that makes the repairs in order can rebuild every item at every step, and only the removed item's direct dependents are repaired.
-- A store that follows the steps above carries on from every point where it could stop, even while it's carrying on, and ends just as if it hadn't stopped.
-- In a new plan, no item's reads cost more than its delta saves, and no change of one base to another measured one would lower the sum.
-- Sketches find related items.
+- A store that follows the steps above carries on from every point where it could stop, even while it's carrying on, and ends just as if it hadn't stopped. The test's writes are all or nothing, as yours have to be.
+- A saved plan's rows survive being turned into bytes and back.
+- `items` keeps your order, and `entries` goes by depth and then by your order.
+- In a new plan, no item's reads cost more than its delta saves, and no change of one base to another measured one would lower the sum. After a removal, no such change to an orphan would.
+- An orphan may move to any of the removed item's ancestors, and the removed item's own base is measured.
+- Sketches find related items, your order breaks ties, and a popular item is offered as a base to those that are like it.
+- A family of 100,000 lookalikes is planned, saved and repaired without taking quadratic time.
 
 ## Size and speed
 The best plan is NP-hard to find, so this one is an approximation. On made-up histories of 50 to 1,000 drafts, plans were 1.0 to 1.5 times the best possible size at depth limits of 10 and 50, and up to 2.3 times at a limit of 2.
