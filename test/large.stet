@@ -3,34 +3,37 @@
 // hours.
 import bytes
 import deltabase { Item, Options, Plan, Sketch }
+import tasks
 
 const count = 100_000
 
-// A run takes a few seconds, so this leaves room for a slow machine.
-const time_limit = 2m
+// A family takes a second or two, so this leaves room for a slow machine.
+const time_limit = 1m
 
 fn ensure(is_true: Bool, what: Str) {
   if not is_true { panic("expected {what}") }
 }
 
-fn main() {
-  start = Clock.monotonic()
+fn run_family(max_depth: Size) {
   sketch = Sketch.of("the same tile of open sea, over and over")
   items = List.filled_by(count, index => Item { name: "{index}", size: 1_000, sketch })
+  planned = deltabase.plan(items, (_, _) => 3, Options { max_depth })
+  ensure(planned.stored_size() == 1_000 + (count - 1) * 3, "one whole copy")
+
+  var plan = bytes.try_decode<Plan>(bytes.encode(planned)) else panic("expected it to load")
+  entries = plan.entries()
+  ensure(entries == planned.entries() and plan.items() == items, "the same plan to be loaded")
+
+  removal = plan.remove(entries[0].name, (_, _) => 3)
+  ensure(
+    removal.repairs.size == entries.count(entry => entry.depth == 1),
+    "a repair for each orphan",
+  )
+  ensure(removal.freed == 3, "one orphan to take the whole copy's place")
+}
+
+fn main() {
   for max_depth in [1, 10] {
-    planned = deltabase.plan(items, (_, _) => 3, Options { max_depth })
-    ensure(planned.stored_size() == 1_000 + (count - 1) * 3, "one whole copy")
-
-    var plan = bytes.try_decode<Plan>(bytes.encode(planned)) else panic("expected it to load")
-    entries = plan.entries()
-    ensure(entries == planned.entries() and plan.items() == items, "the same plan to be loaded")
-
-    removal = plan.remove(entries[0].name, (_, _) => 3)
-    ensure(
-      removal.repairs.size == entries.count(entry => entry.depth == 1),
-      "a repair for each orphan",
-    )
-    ensure(removal.freed == 3, "one orphan to take the whole copy's place")
-    ensure(Clock.monotonic() - start < time_limit, "to finish within {time_limit}")
+    tasks.isolated(limits: tasks.Limits { cpu: :total(time_limit) }, () => run_family(max_depth))
   }
 }
