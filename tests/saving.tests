@@ -1,8 +1,8 @@
 import bytes
-import deltabase { Options, Plan, Sketch }
+import deltabase { Measurement, Options, Plan, Sketch }
 import random
 import xxh
-import ./helpers { Corpus, lookalike }
+import ./helpers { Corpus, blank, lookalike }
 
 fn planned(corpus: Corpus, options: Options) -> Plan {
   deltabase.plan(corpus.items, (a, b) => corpus.delta_size(a, b), options)
@@ -33,6 +33,17 @@ test "a plan that's saved between removals makes the same repairs" {
     removal = kept.remove(name, (a, b) => corpus.delta_size(a, b))
     expect saved.remove(name, (a, b) => corpus.delta_size(a, b)) == removal
   }
+}
+
+test "saving a plan doesn't change the order of its repairs" {
+  links = [("r", "x"), ("r", "y"), ("x", "p"), ("y", "q")]
+  var kept = deltabase.plan_measured(
+    ["r", "x", "y", "q", "p"].map(name => blank(name)),
+    links.map(((base, target)) => Measurement { base, target, size: 10 }),
+  )
+
+  var saved = reloaded(kept)
+  expect saved.remove("r", (_, _) => 10) == kept.remove("r", (_, _) => 10)
 }
 
 test "a saved plan keeps any options and reads" (options: Options, reads: [Size; 3]) {
