@@ -35,6 +35,33 @@ test "a plan that's saved between removals makes the same repairs" {
   }
 }
 
+// Whatever a plan keeps in memory but doesn't save, such as the order of a Set, mustn't show.
+test "any plan answers just as its saved copy does, through any removals" (
+  seed: Int,
+  max_depth: u8,
+  candidates: u8,
+) {
+  var rng = random.new(seed)
+  items = List.filled_by(24, at => lookalike("{at}", reads: if rng.chance(0.2) { 1 } else { 0 }))
+
+  // A bushy tree, whose shape has nothing to do with the order of the list.
+  var names = items.map(item => item.name)
+  rng.shuffle(edit names)
+  links = List.filled_by(names.size - 1, at => {
+    Measurement { base: names[rng.below(at / 2 + 1)], target: names[at + 1], size: rng.below(100) }
+  })
+
+  options = Options { max_depth: 1 + max_depth % 5, candidates: candidates % 6 }
+  var kept = deltabase.plan_measured(items, links, options)
+  while kept.entries().get(rng.below(3)) is some(top) {
+    name = copy top.name
+    var saved = reloaded(kept), kept_rng = copy rng
+    from_saved = saved.remove(name, (_, _) => rng.below(1_500))
+    expect kept.remove(name, (_, _) => kept_rng.below(1_500)) == from_saved
+    expect saved.entries() == kept.entries() and bytes.encode(saved) == bytes.encode(kept)
+  }
+}
+
 test "saving a plan doesn't change the order of its repairs" {
   links = [("r", "x"), ("r", "y"), ("x", "p"), ("y", "q")]
   var kept = deltabase.plan_measured(
