@@ -20,6 +20,7 @@
 
 ## Other rules
 - The same items in the same order, with the same options and measurements, give the same plan.
+  It makes the same repairs, in the same order, whether or not it has been saved and loaded.
 - `entries` lists items by depth, and then in the order that I gave them.
 - Names are compared exactly, byte for byte.
 - A measurement of an item against itself, or one that's no smaller than its target, is never used.

@@ -26,7 +26,9 @@ pub fn find_repairs<E>(
 
   claim if succeeds { planning.kept_to_budget(options) }
 
-  descendants = forest.subtree(removed)[1..].map(name => forest.nodes[name])
+  // A subtree's own order depends on how the forest was built, which a saved plan doesn't keep.
+  descendants =
+    forest.subtree(removed)[1..].map(name => forest.nodes[name]).sorted_by(node => node.position)
   if descendants.is_empty() { return [] }
   chain = forest.chain(removed) else panic("the removed item is in the forest")
   ancestors = chain[..chain.size - 1].map(name => forest.nodes[name])
