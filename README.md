@@ -92,7 +92,7 @@ Where the proofs stop:
 - In a new plan, no item's reads cost more than its delta saves, and no change of one base to another measured one would lower the sum. After a removal, no such change to an orphan would.
 - An orphan may move to any of the removed item's ancestors, and the removed item's own base is measured.
 - Sketches find related items, your order breaks ties, and a popular item is offered as a base to those that are like it.
-- A family of 100,000 lookalikes is planned, saved and repaired without taking quadratic time.
+- A family of 100,000 lookalikes is planned, saved and repaired without taking quadratic time. Nor does it take that long to plan from measurements that pair one item with 150,000 others.
 
 ## Size and speed
 The best plan is NP-hard to find, so this one is an approximation. On made-up histories of 50 to 1,000 drafts, plans were 1.0 to 1.5 times the best possible size at depth limits of 10 and 50, and up to 2.3 times at a limit of 2.

@@ -13,10 +13,16 @@ pub data Member {
   size: Size,
   // What each step of this member's chain costs, in bytes.
   weight: Int,
-  // Each is smaller than the member, and no two have the same base.
+  // Each is smaller than the member. They're in order of base, and no two have the same one.
   choices: List<Choice> = [],
   // A pinned member keeps its only choice, or stays whole if it has none.
   is_pinned: Bool = false,
+}
+
+// A hub may have a choice for every other member, so this doesn't look at them all.
+fn Member.choice_from(self, base: Size) -> Choice? {
+  choice = try @choices.get(@choices.partition_point(each => each.base < base))
+  if choice.base == base { choice } else { none }
 }
 
 // The choice is none for a whole copy.
@@ -74,8 +80,9 @@ pub fn choose_bases(members: [Member], max_depth: Size) -> List<Decision> {
     .map(member => Decision { member, choice: search.places[member].choice })
 }
 
-// A star is a whole copy with deltas directly from it. This forms the one that saves the most, and
-// repeats. With a low depth limit, moving one subtree at a time would only make small ones.
+// A star is a whole copy with deltas directly from it. This forms the one that saves about the
+// most, and repeats. With a low depth limit, moving one subtree at a time would only make small
+// ones.
 fn Search.form_stars(edit self) {
   @recount()
   var offers = List.filled(@members.size, List<(Size, Size)>())
@@ -93,7 +100,9 @@ fn Search.form_stars(edit self) {
   while queue.pop((a, b) => a > b) is some((old_gain, center)) {
     gain = @star_gain(center, offers[center], is_center)
     if gain <= 0 { continue }
-    if gain < old_gain {
+
+    // A star that's nearly the best will do, or a hub could be weighed again after each other star.
+    if gain < old_gain - old_gain / 64 {
       queue.push((gain, center), (a, b) => a > b)
       continue
     }
@@ -156,7 +165,7 @@ fn Search.list_lifts(self, member: Size, edit lifts: List<Lift>) {
     below = lifts[steps - 1]
     top = (@places[below.top].choice else return).base
     if @members[top].is_pinned { return }
-    reversed = @members[top].choices.first_where(choice => choice.base == below.top) else return
+    reversed = @members[top].choice_from(below.top) else return
     height = max(below.height, steps + @height_without(top, below.top))
     if height > @max_depth { return }
 
