@@ -56,6 +56,8 @@ type Move { lift: Size, choice: Choice?, change: i128 }
 
 // Returns a decision for each member, with every base before the members that use it.
 pub fn choose_bases(members: [Member], max_depth: Size) -> List<Decision> {
+  require members.all(member => member.choices.map(choice => choice.base).is_sorted())
+
   places = members.map(member => Place {
     choice: if member.is_pinned { member.choices.first() } else { none },
   })
