@@ -178,6 +178,10 @@ test "a store that follows the repairs can rebuild every item at every step" (
     orphans = store.filter((_, storage) => storage is :delta(delta) and delta.base == removed.name)
     expect removal.repairs.map(repair => repair.name).sorted() == orphans.keys().sorted()
     expect asked.all(pair => orphans.has(pair.1))
+    if store[removed.name] is :delta(own) and options.candidates > 0 {
+      expect orphans.keys().all(name => asked.has((own.base, name)))
+    }
+
     for repair in removal.repairs {
       expect asked.count(pair => pair.1 == repair.name) <= options.candidates
       if repair.storage is :delta(delta) { expect asked.has((delta.base, repair.name)) }
