@@ -5,6 +5,9 @@
   bytes for each difference that a read has to apply, and says how often each item is read.
 - SPEC.md doesn't say how far repairs may reach. Here a removal rewrites only the items that were
   stored as differences from the removed one, though a new plan might be smaller.
+- Does SPEC.md's depth limit hold while a store moves to a new plan? Here it doesn't: until the move
+  is finished, a chain may be up to twice the limit. Storing each changed item whole first would
+  keep the limit, but would write those items twice, and need the room for them.
 
 ## Rules that always hold
 1. Every item leads back to a whole copy, within the depth limit and without a cycle.

@@ -66,7 +66,7 @@ The old plan is wrong from the first repair on, and a store that starts again fr
 
 Each write has to be all or nothing, and durable before the next begins. Keep each delta's base name with the delta, and read by those names, since `plan.chain` only matches the store once the repairs are made. Then every other item can be rebuilt within the depth limit, wherever you stop.
 
-**To move to a new plan,** first store any new items whole, and do that again if you stop before the plan is saved. Then follow the same steps with nothing to delete, and take the entries that changed, in the order of `entries()`, as the repairs. Every item can be rebuilt throughout, though a chain may be over the depth limit until you finish. demo/store.stet does all of this.
+**To move to a new plan,** first store any new items whole, and do that again if you stop before the plan is saved. Then follow the same steps with nothing to delete, and take the entries that changed, in the order of `entries()`, as the repairs. Every item can be rebuilt throughout, though a chain may be up to twice the depth limit until you finish. demo/store.stet does all of this.
 
 ## What's proved
 - In every plan, whether it's new, loaded or has had items removed, each item leads back to a whole copy within the depth limit and without a cycle, and `chain` returns that route.

@@ -174,9 +174,9 @@ test "a store carries on from every point where a move to a new plan could stop"
     expect stops[1].catalog == drive.catalog
     expect stops_while_adding(stops[1], name, text).last() == stops.last()
 
-    // Until the move is finished, a chain may be over the depth limit.
+    // Until the move is finished, a chain may be part of an old one and then a new one.
     texts[name] = text
-    expect_carries_on(stops[2..], texts, texts.size)
+    expect_carries_on(stops[2..], texts, 2 * (depth % 4))
     drive = stops[stops.size - 1]
     expect_readable(drive, texts, depth % 4)
   }
