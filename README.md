@@ -44,7 +44,7 @@ demo/main.stet goes further: it stores real deltas, removes a draft safely and r
 | `plan.whole_size()`, `plan.stored_size()`, `plan.savings()` | The totals, in bytes. |
 | `plan.remove(name, measure)` | Takes an item out, and returns the `repairs` and the bytes `freed`. |
 | `plan.items()` | Returns the items. To take in new ones, add them to these and plan again. |
-| `bytes.encode(plan)`, `bytes.try_decode<Plan>(data)` | Saves and loads a plan, with its sketches. |
+| `bytes.encode(plan)`, `bytes.try_decode<Plan>(data)` | Saves and loads a plan, with its sketches. Damaged bytes may load as another plan, so keep a checksum if your storage doesn't. |
 
 | Option | Default | Meaning |
 |-|-|-|
@@ -83,7 +83,8 @@ Where the proofs stop:
 - They're about calls that return, and don't rule out a panic.
 - The search isn't proved. Its answer is checked on every call, one link and one repair at a time, and the rules above on chains, deltas and repairs rest on those checks. So a bug in it would panic and not return a broken plan.
 - They don't say that a plan is any good. One that stored everything whole would meet them.
-- `measure` is called through a one-line helper. That it passes the pair and the answer on unchanged is proved for a `measure` with no effects, and only tested for others.
+- `plan` and `remove` are proved for a `measure` that looks each pair up in a table, which may give any size or fail.
+- `measure` is called through a one-line helper. That it passes the pair and the answer on unchanged is proved for a `measure` with no effects, and only tested for others. So is the fact that no call goes around it.
 
 ## What's only tested
 - A store that follows the steps above carries on from every point where it could stop, even while it's carrying on, and ends just as if it hadn't stopped. The test's writes are all or nothing, as yours have to be.
@@ -95,8 +96,8 @@ Where the proofs stop:
 - A family of 100,000 lookalikes is planned, saved and repaired without taking quadratic time. Nor does it take that long to plan from measurements that pair one item with 150,000 others.
 
 ## Size and speed
-The best plan is NP-hard to find, so this one is an approximation. On made-up histories of 50 to 1,000 drafts, plans were 1.0 to 1.5 times the best possible size at depth limits of 10 and 50, and up to 2.3 times at a limit of 2.
+The best plan is NP-hard to find, so this one is an approximation. On made-up histories of 50 to 1,000 drafts, plans were from 1.0 to about 1.5 times the best possible size at depth limits of 10 and 50, and up to about 2.5 times at a limit of 2.
 
-On one core, sketching runs at about 1 GB a second. Planning a million items took 20 seconds, apart from measuring, and the benchmark needed 3 GB. Time also grows with the length of the chains, so a depth limit in the thousands is slower. A removal takes time for the item's own ancestors and descendants, and not for the rest of the plan. To repeat that run:
+On one core, sketching runs at about 1 GB a second. Planning a million items took 20 seconds, apart from measuring, and the benchmark needed 3 GB. Time also grows with the length of the chains, so a depth limit in the thousands is slower, and with no real limit it can be quadratic. So can measurements that are contrived to make each improvement wait for the one before. A removal takes time for the item's own ancestors and descendants, and not for the rest of the plan. To repeat that run:
 
     stet build bench/main.stet -o tmp/bench && tmp/bench 1000 1000 100 10
