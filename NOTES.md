@@ -1,19 +1,9 @@
 # Notes
 
 ## Open questions
-- SPEC.md doesn't say how much space a shorter chain is worth. Here the caller sets the price, in
-  bytes for each difference that a read has to apply, and says how often each item is read.
-- SPEC.md doesn't say how far repairs may reach. Here a removal rewrites only the items that were
-  stored as differences from the removed one, though a new plan might be smaller. So a popular item
-  further down may end up so deep that its reads cost more than its difference saves.
-- Does SPEC.md's depth limit hold while a store moves to a new plan? Here it doesn't: until the move
-  is finished, a chain may be up to twice the limit. Storing each changed item whole first would
-  keep the limit, but would write those items twice, and need the room for them.
-- SPEC.md doesn't say how long planning may take. Here the search runs until no move helps, which
-  takes quadratic time on contrived measurements. A cap on its rounds would bound that, but rule 6
-  would then not always hold.
-- Should loading a plan detect damage? Here it only checks the rules, so a flipped bit can give
-  another valid plan. A checksum would catch that, but would change the saved format.
+- May an update spend its allowance on items that have nothing to do with the call? Here it only
+  looks near the new items and those whose counts were given, since its time mustn't go with the
+  whole plan. So an allowance alone does nothing.
 
 ## Rules that always hold
 1. In a plan, every item leads back to a whole copy, within the depth limit and without a cycle.
@@ -25,11 +15,32 @@
 5. I'm only asked to measure a few likely pairs for each item, and no pair twice in one call.
 6. A popular item is near a whole copy: in a new plan, no item's reads cost more than its
    difference saves.
-7. A removal that fails changes nothing.
+7. A removal or an update that fails changes nothing.
+8. After each of an update's writes, every item in my store can be rebuilt within the depth limit,
+   even if I stop there, and then carry on as README.md says. Only a move to a wholly new plan may
+   go over the limit, and then by no more than the limit again.
+9. An update never rewrites more old items than I allowed, and its writes are all that changes in
+   how items are stored. A new item has one write. An old one has one only if its base changes or
+   it becomes whole.
+10. An update measures at most `candidates` times (new items + counts given + allowance). With an
+    allowance of 0, only new items are targets.
+11. After an update, no new item's reads cost more than its difference saves. If any allowance is
+    left over, nor do those of an item whose count I gave.
+12. An allowance never gives a higher sum of stored size and priced reads than an allowance of 0.
 
 ## Other rules
+- I set the price of a shorter chain, in bytes for each difference that a read has to apply, and
+  say how often each item is read.
+- A removal rewrites only the items that were stored as differences from the removed one, though a
+  new plan might be smaller. So a popular item further down may end up so deep that its reads cost
+  more than its difference saves.
+- The search runs until no move helps, with no cap on its rounds, though that takes quadratic time
+  on contrived measurements.
+- Loading a plan only checks the rules, and doesn't detect damage, so a flipped bit can give
+  another valid plan.
 - The same items in the same order, with the same options and measurements, give the same plan.
-  It makes the same repairs, in the same order, whether or not it has been saved and loaded.
+  It makes the same repairs and writes, in the same order, whether or not it has been saved and
+  loaded.
 - `entries` lists items by depth, and then in the order that I gave them.
 - Names are compared exactly, byte for byte.
 - A measurement of an item against itself, or one that's no smaller than its target, is never used.
@@ -43,3 +54,10 @@
   own base is always measured, unless `candidates` is 0.
 - A removal may free a negative number of bytes, and may make the chains of an orphan and its
   descendants longer, within the depth limit.
+- An update may also measure an item against the ancestors of its closest match, and a whole copy
+  against a new or counted item that depends on it, whatever their sketches say.
+- An update may pass over the smallest difference, or store an item whole, to leave depth for later
+  items.
+- An update never makes an item's chain longer if its reads would then cost more than its
+  difference saves.
+- An update refuses a count for one of its own new items, as an unknown name.
