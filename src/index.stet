@@ -1,0 +1,71 @@
+// Finds the items of a live plan that are like a given one, without looking at the rest.
+//
+// It isn't saved. Its answers depend only on which items it has, and not on how it came by them.
+import sorted { SortedMap, SortedSet }
+import ./forest { Forest, Item }
+import ./sketch { Sketch, bin_count, empty_bin }
+
+// Each item has a number, and the numbers rise in the caller's order.
+pub type Index {
+  numbers: Map<Text, u32> = Map(),
+  names: SortedMap<u32, Text> = SortedMap.new(),
+  // For each bin, a key for each item. Those with the same value there are adjacent, and in order.
+  bins: List<SortedSet<u64>>,
+}
+
+fn key(value: u32, number: u32) -> u64 { (u64(value) << 32) | number }
+
+pub fn Index.of(forest: Forest) -> Index {
+  var index = Index { bins: List.filled_by(bin_count, _ => SortedSet.new()) }
+  for (_, name) in forest.nodes.map((name, node) => (node.position, copy name)).sorted() {
+    index.add(forest.nodes[name].item)
+  }
+
+  index
+}
+
+// Adds an item that follows all the others.
+pub fn Index.add(edit self, item: Item) {
+  number = @next_number()
+  @numbers[item.name] = number
+  _ = @names.put(number, item.name)
+  for bin, edit keys in @bins {
+    value = item.sketch.bin(bin)
+    if value != empty_bin { _ = keys.add(key(value, number)) }
+  }
+}
+
+pub fn Index.remove(edit self, item: Item) {
+  number = @numbers.swap_remove(item.name) else panic("{item.name} was added")
+  _ = @names.remove(number)
+  for bin, edit keys in @bins { _ = keys.remove(key(item.sketch.bin(bin), number)) }
+}
+
+// The name of the item that's last in the caller's order.
+pub fn Index.last(self) -> Str? { @names.last()?.value }
+
+fn Index.next_number(self) -> u32 {
+  if @names.last() is some(last) { last.key + 1 } else { 0 }
+}
+
+// Returns, in order, the names of other items whose sketches agree with this one's in some bin.
+// Where many do, it takes the `reach` nearest on each side. An item that hasn't been added counts
+// as the last.
+pub fn Index.related(self, item: Item, reach: Size) -> List<Str> {
+  own = @numbers.get(item.name) else @next_number()
+  var found = Set<u32>()
+  for bin, keys in @bins {
+    value = item.sketch.bin(bin)
+    bucket = keys.iter().at_least(key(value, 0)).at_most(key(value, u32.max_value()))
+    add_first(bucket.less_than(key(value, own)).descending(), reach, edit found)
+    if own < @next_number() {
+      add_first(bucket.greater_than(key(value, own)), reach, edit found)
+    }
+  }
+
+  found.keys().sorted().map(number => (@names.get(number) else panic("it has a name"))[..])
+}
+
+fn add_first(take keys: sorted.Members<u64>, count: Size, edit numbers: Set<u32>) {
+  for _ in 0..count { numbers.add(u32.wrap(keys.next() else return)) }
+}
