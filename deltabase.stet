@@ -4,10 +4,12 @@ pub module
 
 import bytes { Bytes }
 import ./src/forest { Forest, Node }
+import ./src/index { Index }
 import ./src/options as settings
 import ./src/planning
 import ./src/removal
 import ./src/sketch
+import ./src/updating
 
 pub type Delta = forest.Delta
 pub type Item = forest.Item
@@ -15,9 +17,11 @@ pub type Measurement = planning.Measurement
 pub type Options = settings.Options
 pub type Pair = planning.Pair
 pub type Problem = planning.Problem
+pub type ReadCount = forest.ReadCount
 pub type Repair = forest.Repair
 pub type Sketch = sketch.Sketch
 pub type Storage = forest.Storage
+pub type Write = forest.Repair
 
 // How one item is stored. The depth is the number of deltas that it takes to rebuild it.
 pub data Entry { name: Text, storage: Storage, depth: Size }
@@ -27,7 +31,13 @@ pub data Entry { name: Text, storage: Storage, depth: Size }
 // `freed` is the fall in the stored size. It's negative if the repairs take more than the item did.
 pub data Removal { repairs: List<Repair>, freed: Int }
 
-pub type Plan { forest: Forest, pub readonly options: Options }
+// What a store has to do to follow an update: save the plan along with the writes and the new
+// items' content, and make the writes in order. README.md says how to carry on after a stop.
+// `change` is the rise in the stored size, and is negative if that fell.
+pub data Update { writes: List<Write>, change: Int }
+
+// The first update builds the index, so a plan that's never updated doesn't pay for one.
+pub type Plan { forest: Forest, pub readonly options: Options, index: Index? = none }
   claim @forest.max_depth == @options.max_depth
 
 // Makes a plan. `measure(base, target)` is given two items' names, and returns the size of a delta
@@ -144,8 +154,25 @@ pub fn Plan.remove<E>(edit self, name: Str, measure: fn(Str, Str) -> Size fails 
   if not @forest.nodes.has(name) { fail Problem.unknown_name(name) }
   repairs = removal.find_repairs(@forest, name, @options, measure)
   size_before = @forest.stored_size
+  if edit @index is some(lookup) { lookup.remove(@forest.nodes[name].item) }
   @forest.remove(name, repairs)
   Removal { repairs, freed: size_before - @forest.stored_size }
+}
+
+// Takes in new items, and records new read counts for old ones. If the call fails, the plan is as
+// it was.
+pub fn Plan.update(edit self, items: [Item], counts: [ReadCount]) -> Update fails Problem {
+  updating.check(@forest, items, counts)
+  if @index is none { @index = Index.of(@forest) }
+  edit lookup = @index else panic("it was just built")
+  first_position = if lookup.last() is some(last) { @forest.nodes[last].position + 1 } else { 0 }
+  writes = items.map(item => Write { name: item.name, storage: :whole })
+
+  size_before = @forest.stored_size
+  for item in items { lookup.add(item) }
+  @forest.set_reads(counts)
+  @forest.update(items, first_position, writes)
+  Update { writes, change: @forest.stored_size - size_before }
 }
 
 pub fn Plan.get(self, name: Str) -> Entry? {
@@ -178,8 +205,8 @@ pub fn Plan.entries(self) -> List<Entry> {
   @forest.names_by_depth().map(name => entry_of(@forest.nodes[name]))
 }
 
-// Returns the items that are still in the plan, in the order you gave them. To take in new items,
-// add them to this list and plan again.
+// Returns the items that are still in the plan, in the order you gave them. To plan afresh, pass
+// this list to `plan`.
 pub fn Plan.items(self) -> List<Item> {
   claim is_permutation(result, @forest.nodes.values().map(node => node.item))
 

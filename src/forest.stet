@@ -1,7 +1,7 @@
 // Says how each item is stored, and keeps the rules that make that safe.
 //
-// The only changes are adding a leaf and removing one, and anything larger is made of those. So the
-// code that searches for a good plan can't produce a broken one.
+// The only changes to its shape are adding a leaf and removing one, and anything larger is made of
+// those. So the code that searches for a good plan can't produce a broken one.
 part proofs/forest
 
 import bytes { Bytes }
@@ -30,7 +30,9 @@ pub Storage is Shown {
   }
 }
 
-// The new way to store an item whose base is being removed.
+pub data ReadCount { name: Text, reads: Size }
+
+// A new way to store an item.
 pub data Repair { name: Text, storage: Storage }
 
 pub data Node {
@@ -208,6 +210,26 @@ pub fn Forest.remove(edit self, name: Str, repairs: [Repair]) {
   }
 
   _ = @remove_leaf(name)
+}
+
+pub fn Forest.set_reads(edit self, counts: [ReadCount]) {
+  for count in counts { @nodes[count.name].item.reads = count.reads }
+}
+
+// Makes the writes in order, just as a store will. So the rules hold after each one. The new items
+// take the positions from `first_position` on. It panics unless each of them has a write.
+pub fn Forest.update(edit self, items: [Item], first_position: Size, writes: [Repair]) {
+  var waiting = Map<Str, Size>()
+  for at, item in items { waiting[item.name] = at }
+  for write in writes {
+    if waiting.swap_remove(write.name) is some(at) {
+      @add_leaf(items[at], first_position + at, write.storage)
+    } else {
+      @repair(write)
+    }
+  }
+
+  if not waiting.is_empty() { panic("every new item has a write") }
 }
 
 fn Forest.has_dependents(self, name: Str) -> Bool {

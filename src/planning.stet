@@ -10,12 +10,13 @@ pub data Pair { base: Str, target: Str }
 // The size in bytes of a delta that turns `base` into `target`.
 pub data Measurement { base: Str, target: Str, size: Size }
 
-pub type Problem = duplicate_name(Text) | unknown_name(Text) | too_large
+pub type Problem = duplicate_name(Text) | duplicate_count(Text) | unknown_name(Text) | too_large
 
 pub Problem is Shown {
   fn text(self) -> Text {
     match self {
       :duplicate_name(name) => "more than one item is named {name}"
+      :duplicate_count(name) => "more than one read count is given for {name}"
       :unknown_name(name) => "no item is named {name}"
       :too_large => "the items' sizes add up to more than {Int.max_value()} bytes"
     }

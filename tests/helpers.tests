@@ -1,3 +1,4 @@
+import bytes
 import deltabase { Delta, Item, Measurement, Options, Plan, Sketch, Storage }
 import random
 
@@ -28,6 +29,10 @@ pub fn walk(store: Map<Text, Storage>, name: Str, max_depth: Size) -> List<Text>
 
 pub fn store_of(plan: Plan) -> Map<Text, Storage> {
   Map.of(plan.entries(), entry => (entry.name, entry.storage))
+}
+
+pub fn reloaded(plan: Plan) -> Plan {
+  bytes.try_decode<Plan>(bytes.encode(plan)) else panic("unreadable")
 }
 
 // The sum that README.md says the planner lowers, or none if an item can't be rebuilt.

@@ -2,14 +2,10 @@ import bytes
 import deltabase { Measurement, Options, Plan, Sketch }
 import random
 import xxh
-import ./helpers { Corpus, blank, lookalike }
+import ./helpers { Corpus, blank, lookalike, reloaded }
 
 fn planned(corpus: Corpus, options: Options) -> Plan {
   deltabase.plan(corpus.items, (a, b) => corpus.delta_size(a, b), options)
-}
-
-fn reloaded(plan: Plan) -> Plan {
-  bytes.try_decode<Plan>(bytes.encode(plan)) else panic("unreadable")
 }
 
 test "a plan that's saved between removals makes the same repairs" {
@@ -86,6 +82,17 @@ test "planning again from a saved plan's items still favors the popular one" {
   saved = reloaded(deltabase.plan(items, (_, _) => 10))
   again = deltabase.plan(saved.items() + [lookalike("d")], (_, _) => 10, saved.options)
   expect again.entries().filter(entry => entry.depth == 0).map(entry => entry.name) == [popular]
+}
+
+// The release before updates wrote this. It had z, c, b and a, with c a delta from b and b one from
+// a, at a depth limit of 2, and then z was removed.
+const old_plan: [u8] = embed "before-updates.plan"
+
+test "a plan that was saved before there were updates loads, and can be updated" {
+  var plan = bytes.try_decode<Plan>(old_plan) else panic("unreadable")
+  expect plan.chain("c") == ["a", "b", "c"] and bytes.encode(plan) == old_plan
+  _ = plan.update([lookalike("z")], [])
+  expect plan.items().map(item => item.name) == ["c", "b", "a", "z"]
 }
 
 test "a sketch can be saved partway through its content" (first: List<u8>, second: List<u8>) {
