@@ -159,14 +159,20 @@ pub fn Plan.remove<E>(edit self, name: Str, measure: fn(Str, Str) -> Size fails 
   Removal { repairs, freed: size_before - @forest.stored_size }
 }
 
-// Takes in new items, and records new read counts for old ones. If the call fails, the plan is as
-// it was.
-pub fn Plan.update(edit self, items: [Item], counts: [ReadCount]) -> Update fails Problem {
+// Takes in new items, and records new read counts for old ones. `measure` is as for `plan`. If the
+// call fails, the plan is as it was.
+pub fn Plan.update<E>(
+  edit self,
+  items: [Item],
+  counts: [ReadCount],
+  measure: fn(Str, Str) -> Size fails E,
+) -> Update fails E | Problem {
   updating.check(@forest, items, counts)
   if @index is none { @index = Index.of(@forest) }
   edit lookup = @index else panic("it was just built")
   first_position = if lookup.last() is some(last) { @forest.nodes[last].position + 1 } else { 0 }
-  writes = items.map(item => Write { name: item.name, storage: :whole })
+  request = updating.Request { items, first_position }
+  writes = updating.find_writes(@forest, lookup, @options, request, measure)
 
   size_before = @forest.stored_size
   for item in items { lookup.add(item) }

@@ -1,6 +1,17 @@
 // Works out the writes that bring a live plan up to date.
-import ./forest { Forest, Item, ReadCount }
+import ./forest { Forest, Item, ReadCount, Repair }
+import ./index { Index }
+import ./options { Options }
 import ./planning { Problem }
+import ./revision { Revision }
+import ./search { Choice }
+import ./shortlist
+
+// An update that has passed `check`. The new items take the positions from `first_position` on.
+pub data Request { items: [Item], first_position: Size }
+
+// A member that looks like some item.
+type Match { member: Size, similarity: F64, position: Size }
 
 // Refuses an update that can't be made, before the caller spends time on measuring it.
 pub fn check(forest: Forest, items: [Item], counts: [ReadCount]) fails Problem {
@@ -15,4 +26,114 @@ pub fn check(forest: Forest, items: [Item], counts: [ReadCount]) fails Problem {
     if not forest.nodes.has(count.name) { fail :unknown_name(count.name) }
     if not counted.add(count.name) { fail :duplicate_count(count.name) }
   }
+}
+
+pub fn find_writes<E>(
+  forest: Forest,
+  index: Index,
+  options: Options,
+  request: Request,
+  measure: fn(Str, Str) -> Size fails E,
+) -> List<Repair> fails E {
+  items = request.items
+  var revision = Revision.new(forest, items, options)
+  if options.max_depth == 0 { return revision.writes() }
+
+  weights = items.map(item => options.weight(item.reads, item.size))
+  for target, peers in shortlist.likely_bases(items, weights, options.candidates) {
+    (item, position) = (items[target], request.first_position + target)
+    var matches = old_matches(edit revision, forest, index, item, position)
+    for peer in peers {
+      similarity = item.sketch.similarity(items[peer].sketch)
+      matches.push(Match { member: peer, similarity, position: request.first_position + peer })
+    }
+
+    matches.sort_by(found => remoteness(found.similarity, found.position, position))
+    measure_bases(edit revision, target, matches.map(found => found.member), measure)
+    revision.place(target)
+  }
+
+  revision.writes()
+}
+
+// Returns the old items that are most like this one, closest first.
+fn old_matches(
+  edit revision: Revision,
+  forest: Forest,
+  index: Index,
+  item: Item,
+  position: Size,
+) -> List<Match> {
+  candidates = revision.options.candidates
+  var related = index.related(item, candidates).map(name => {
+    node = forest.nodes[name]
+    (name, item.sketch.similarity(node.item.sketch), node.position)
+  })
+
+  related.sort_by(((_, similarity, other)) => remoteness(similarity, other, position))
+
+  // Some will be too deep to use, so there are more of them than can be measured.
+  related.first_items(2 * candidates).map(((name, similarity, other)) => {
+    Match { member: revision.load(name), similarity, position: other }
+  })
+}
+
+// Sketches can't tell very close items apart, so the caller's order breaks ties.
+fn remoteness(similarity: F64, position: Size, from: Size) -> (F64, Int, Int) {
+  (-similarity, (position - from).abs(), position)
+}
+
+// Spends a target's places on its closest matches, and on the ancestors of the best of those, which
+// leave more room to grow.
+fn measure_bases<E>(
+  edit revision: Revision,
+  target: Size,
+  matches: [Size],
+  measure: fn(Str, Str) -> Size fails E,
+) fails E {
+  options = revision.options
+
+  // These are measured however deep they are, since they show how large one step of a history is.
+  placed = matches.filter(base => revision.comes_before(base, target))
+  for base in placed.first_items(options.candidates.ceil_div(4)) {
+    measure_pair(edit revision, base, target, measure)
+  }
+
+  for base in likely_ancestors(revision, target) + matches {
+    if revision.depth(base) < options.max_depth {
+      measure_pair(edit revision, base, target, measure)
+    }
+  }
+}
+
+// Returns the most promising ancestors of the target's closest base, and then its whole copy. A
+// delta from one is guessed to be the sum of those in between.
+fn likely_ancestors(revision: Revision, target: Size) -> List<Size> {
+  closest = revision.members[target].choices.min_by(choice => choice.size) else return []
+  way = revision.way_up(closest.base)
+  var guess = closest.size, costs = List<(F64, Size)>()
+  for steps in 1..way.size {
+    guess += revision.members[way[steps - 1]].stored_size()
+    costs.push((revision.shared_cost(target, guess, way.size - steps), way[steps]))
+  }
+
+  costs.sort_by(((cost, _)) => cost)
+  best = costs.first_items(revision.options.candidates.ceil_div(3)).map(((_, base)) => base)
+  best + [way[way.size - 1]]
+}
+
+// Does nothing if the pair's size is known, or the target has no places left.
+fn measure_pair<E>(
+  edit revision: Revision,
+  base: Size,
+  target: Size,
+  measure: fn(Str, Str) -> Size fails E,
+) fails E {
+  known = revision.members[target].choices
+  if known.size >= revision.options.candidates or known.any(choice => choice.base == base) {
+    return
+  }
+
+  size = planning.ask(revision.members[base].name, revision.members[target].name, measure)
+  revision.add_choice(target, Choice { base, size })
 }

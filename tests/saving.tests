@@ -91,7 +91,8 @@ const old_plan: [u8] = embed "before-updates.plan"
 test "a plan that was saved before there were updates loads, and can be updated" {
   var plan = bytes.try_decode<Plan>(old_plan) else panic("unreadable")
   expect plan.chain("c") == ["a", "b", "c"] and bytes.encode(plan) == old_plan
-  _ = plan.update([lookalike("z")], [])
+  _ = plan.update([lookalike("z")], [], (base, _) => if base == "b" { 10 } else { 1_000 })
+  expect plan.chain("z") == ["a", "b", "z"]
   expect plan.items().map(item => item.name) == ["c", "b", "a", "z"]
 }
 

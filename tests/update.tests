@@ -1,6 +1,8 @@
 import bytes
 import deltabase { Item, Measurement, Options, Plan, Problem, ReadCount, Update, Write }
-import ./helpers { blank, lookalike, reloaded }
+import ./helpers { Corpus, blank, delta_from, lookalike, reloaded }
+
+data Offline {}
 
 // Each of the named items is a delta of 50 bytes from the one before it.
 fn line_of(names: [Str], options: Options = Options {}) -> Plan {
@@ -15,24 +17,97 @@ fn line_of(names: [Str], options: Options = Options {}) -> Plan {
 
 fn whole(name: Str) -> Write { Write { name, storage: :whole } }
 
+fn delta(name: Str, size: Size, base: Str) -> Write {
+  Write { name, storage: delta_from(base, size) }
+}
+
+// Looks a pair up in a list such as "ab50 ba60". One that isn't listed measures 1,000.
+fn listed(sizes: Str, base: Str, target: Str) -> Size {
+  found = sizes.words().filter_map(word => word.strip_prefix("{base}{target}")?.to_int())
+  Size(found.first() else 1_000)
+}
+
 fn count(name: Str, reads: Size) -> ReadCount { ReadCount { name, reads } }
+
+test "a new item is a delta from an old one, and an empty update does nothing" {
+  var plan = line_of(["a"]), asked = List<Text>()
+  update = plan.update([lookalike("b")], [], (base, target) => {
+    asked.push("{base} to {target}")
+    listed("ab50", base, target)
+  })
+
+  expect update == Update { writes: [delta("b", 50, "a")], change: 50 } and asked == ["a to b"]
+  expect plan.update([], [], (_, _) => panic("measured")) == Update { writes: [], change: 0 }
+}
+
+test "a new item is whole if its reads would cost more than its delta saves" {
+  (reads, write, change) =
+    each((9, delta("b", 50, "a"), 50), (10, whole("b"), 1_000), (100, whole("b"), 1_000))
+  var plan = line_of(["a"])
+  expect plan.update([lookalike("b", reads: reads)], [], (a, b) => listed("ab50 ba60", a, b))
+    == Update { writes: [write], change }
+}
+
+test "a new item passes over a base that's at the depth limit" {
+  var plan = line_of(["a", "b", "c"], Options { max_depth: 2 })
+  expect plan.update([lookalike("d")], [], (a, b) => listed("cd10 bd60", a, b))
+    == Update { writes: [delta("d", 60, "b")], change: 60 }
+}
+
+test "a new item finds its base anywhere in the plan" {
+  twin = each(0, 57, 199)
+  var corpus = Corpus {}
+  for prefix in ["a", "b"] { corpus.add_history(prefix, 100, 20, 1) }
+  var plan = deltabase.plan(corpus.items, (_, _) => 1_000_000)
+  old_item = corpus.items[twin]
+  update = plan.update([Item { ..old_item, name: "new" }], [], (base, _) => {
+    corpus.delta_size(base, old_item.name)
+  })
+
+  expect update.writes == [delta("new", 0, old_item.name)]
+}
+
+test "nothing is measured if the depth limit or candidates is 0" {
+  var plan = line_of(["a"], each(Options { max_depth: 0 }, Options { candidates: 0 }))
+  expect plan.update([lookalike("b"), lookalike("c")], [], (_, _) => panic("measured")).writes
+    == [whole("b"), whole("c")]
+}
+
+test "an update changes nothing if measuring fails partway" {
+  fails_at = each(0..6)
+  var plan = line_of(["a", "b"]), calls = 0
+  expect plan.update([lookalike("c"), lookalike("d")], [count("a", 7)], (_, _) => {
+    if calls == fails_at { fail Offline {} }
+    calls += 1
+    10
+  }) fails Offline {}
+
+  expect bytes.encode(plan) == bytes.encode(line_of(["a", "b"]))
+
+  // A removed item's name may be used again.
+  _ = plan.remove("b", (_, _) => panic("measured"))
+  expect plan.update([lookalike("b")], [], (a, b) => listed("ab30", a, b))
+    == Update { writes: [delta("b", 30, "a")], change: 30 }
+}
 
 test "new items follow the old ones, whatever has been removed or saved" {
   var plan = line_of(["c", "b", "z"])
-  _ = plan.update([blank("y")], [])
+  _ = plan.update([blank("y")], [], (_, _) => panic("measured"))
   for name in ["c", "y"] { _ = plan.remove(name, (_, _) => 50) }
 
   var saved = reloaded(plan)
   items = [blank("y"), blank("a")]
-  expect plan.update(items, []) == Update { writes: [whole("y"), whole("a")], change: 200 }
+  expect plan.update(items, [], (_, _) => panic("measured"))
+    == Update { writes: [whole("y"), whole("a")], change: 200 }
   expect plan.items().map(item => item.name) == ["b", "z", "y", "a"]
-  _ = saved.update(items, [])
+  _ = saved.update(items, [], (_, _) => panic("measured"))
   expect bytes.encode(saved) == bytes.encode(plan)
 }
 
 test "a count is recorded, though nothing may be rewritten" {
   var plan = line_of(["a", "b", "c"], Options { max_depth: 2 })
-  expect plan.update([], [count("c", 100)]) == Update { writes: [], change: 0 }
+  expect plan.update([], [count("c", 100)], (_, _) => panic("measured"))
+    == Update { writes: [], change: 0 }
   expect plan.items().map(item => item.reads) == [0, 0, 100]
 }
 
@@ -49,14 +124,15 @@ test "an update that's refused changes nothing" {
   items = names.words().map(name => lookalike(name))
   counts = counted.words().map(name => count(name, 7))
   var found: Problem? = none
-  _ = plan.update(items, counts) catch e { found = e }
+  _ = plan.update(items, counts, (_, _) => panic("measured")) catch e { found = e }
   expect found == problem and bytes.encode(plan) == bytes.encode(line_of(["a", "b"]))
 }
 
 test "old and new sizes may add up to what an Int holds, and no more" {
   var plan = deltabase.plan_measured(List.filled_by(127, at => blank("{at}", 1 << 56)), [])
-  expect plan.update([blank("last", 1 << 56)], []) fails :too_large
-  expect plan.update([blank("last", (1 << 56) - 1)], []).change == (1 << 56) - 1
+  expect plan.update([blank("last", 1 << 56)], [], (_, _) => panic("measured")) fails :too_large
+  expect plan.update([blank("last", (1 << 56) - 1)], [], (_, _) => panic("measured")).change
+    == (1 << 56) - 1
   expect plan.whole_size() == Int.max_value()
 }
 
