@@ -4,3 +4,11 @@ test "a history that's taken in bit by bit stays within 1.5 times the size of a 
   expect planned(corpus, Options {}).stored_size() == 87_520
   expect grown(corpus, Options {}, way).stored_size() <= 131_280
 }
+
+test "a large batch stays that small too, even out of order or with edits that sketches miss" {
+  (block_count, is_shuffled) = each((100, true), (2_000, false))
+  way = Way { batch: 300, is_shuffled }
+  corpus = history(300, block_count, way)
+  afresh = planned(corpus, Options {}).stored_size()
+  expect grown(corpus, Options {}, way).stored_size() <= afresh * 3 / 2
+}

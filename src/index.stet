@@ -15,8 +15,12 @@ pub type Index {
 
 fn key(value: u32, number: u32) -> u64 { (u64(value) << 32) | number }
 
+pub fn Index.new() -> Index {
+  Index { bins: List.filled_by(bin_count, _ => SortedSet.new()) }
+}
+
 pub fn Index.of(forest: Forest) -> Index {
-  var index = Index { bins: List.filled_by(bin_count, _ => SortedSet.new()) }
+  var index = Index.new()
   for (_, name) in forest.nodes.map((name, node) => (node.position, copy name)).sorted() {
     index.add(forest.nodes[name].item)
   }

@@ -5,8 +5,8 @@ import ./options { Options }
 import ./search { Choice }
 
 pub data Member {
-  name: Text,
-  size: Size,
+  item: read Item,
+  position: Size,
   // What each step of this member's chain costs, in bytes.
   weight: Int,
   // It's none for a whole copy.
@@ -15,7 +15,7 @@ pub data Member {
   choices: List<Choice> = [],
 }
 
-pub fn Member.stored_size(self) -> Size { @choice?.size else @size }
+pub fn Member.stored_size(self) -> Size { @choice?.size else @item.size }
 
 // The new items come first, in order, and start out whole. Old ones are added as they're needed.
 pub type Revision {
@@ -23,43 +23,49 @@ pub type Revision {
   pub readonly options: Options,
   pub readonly members: List<Member> = [],
   new_count: Size,
-  old_members: Map<Text, Size> = Map(),
+  by_name: Map<Text, Size> = Map(),
 }
 
-pub fn Revision.new(forest: Forest, items: [Item], options: Options) -> Revision {
-  members = items.map(item => member_for(item, options))
-  Revision { forest, options, members, new_count: items.size }
+pub fn Revision.new(
+  forest: Forest,
+  items: [Item],
+  first_position: Size,
+  options: Options,
+) -> Revision {
+  var revision = Revision { forest, options, new_count: items.size }
+  for at, item in items {
+    weight = options.weight(item.reads, item.size)
+    revision.members.push(Member { item, position: first_position + at, weight })
+    revision.by_name[item.name] = at
+  }
+
+  revision
 }
 
-fn member_for(item: Item, options: Options) -> Member {
-  Member { name: item.name, size: item.size, weight: options.weight(item.reads, item.size) }
-}
-
-// Returns an old item's place among the members. It's added if need be, along with its ancestors.
+// Returns an item's place among the members. An old one is added if need be, with its ancestors.
 pub fn Revision.load(edit self, name: Str) -> Size {
   var missing = List<Text>(), next: Str? = name
-  while next is some(each) and not @old_members.has(each) {
+  while next is some(each) and not @by_name.has(each) {
     missing.push(each)
     next = @forest.nodes[each].base()
   }
 
   for each in reverse missing {
     node = @forest.nodes[each]
-    var member = member_for(node.item, @options)
+    weight = @options.weight(node.item.reads, node.item.size)
+    var member = Member { item: node.item, position: node.position, weight }
     if node.storage is :delta(delta) {
-      choice = Choice { base: @old_members[delta.base], size: delta.size }
+      choice = Choice { base: @by_name[delta.base], size: delta.size }
       member.choice = choice
       member.choices.push(choice)
     }
 
-    @old_members[each] = @members.size
+    @by_name[each] = @members.size
     @members.push(member)
   }
 
-  @old_members[name]
+  @by_name[name]
 }
-
-pub fn Revision.is_new(self, at: Size) -> Bool { at < @new_count }
 
 pub fn Revision.add_choice(edit self, target: Size, choice: Choice) {
   @members[target].choices.push(choice)
@@ -86,7 +92,7 @@ pub fn Revision.depth(self, of: Size) -> Int {
 // cost no more than the delta saves. It's 0 if the delta is no use.
 fn Revision.deepest(self, at: Size, delta_size: Size) -> Int {
   member = @members[at]
-  saving = member.size - delta_size
+  saving = member.item.size - delta_size
   if saving <= 0 { return 0 }
   if member.weight == 0 {
     @options.max_depth
@@ -104,24 +110,19 @@ fn Revision.deepest(self, at: Size, delta_size: Size) -> Int {
 // its whole copy a little at a time, and not only when it has run out of depth.
 pub fn Revision.shared_cost(self, at: Size, stored_size: Int, depth: Int) -> F64 {
   member = @members[at]
-  smallest = member.choices.map(choice => choice.size).min() else member.size
+  smallest = member.choices.map(choice => choice.size).min() else member.item.size
   step = F64(smallest) + F64(member.weight) + 1.0
-  power = max(0.0, (F64(member.size) / step).ln()) / F64(@options.max_depth + 2).ln()
+  power = max(0.0, (F64(member.item.size) / step).ln()) / F64(@options.max_depth + 2).ln()
   cost = F64(stored_size) + F64(member.weight) * F64(depth) + 1.0
   cost / F64(@options.max_depth + 2 - depth).pow(power)
 }
 
-// Whether a base's depth is known by the time that a target is first placed.
-pub fn Revision.comes_before(self, base: Size, target: Size) -> Bool {
-  base < target or not @is_new(base)
-}
-
 // Stores a new member in the way that has the lowest shared cost.
 pub fn Revision.place(edit self, at: Size) {
-  var best: Choice? = none, lowest = @shared_cost(at, @members[at].size, 0)
+  var best: Choice? = none, lowest = @shared_cost(at, @members[at].item.size, 0)
   for choice in @members[at].choices {
     depth = @depth(choice.base) + 1
-    if not @comes_before(choice.base, at) or depth > @deepest(at, choice.size) { continue }
+    if depth > @deepest(at, choice.size) { continue }
     cost = @shared_cost(at, choice.size, depth)
     if cost < lowest { (best, lowest) = (choice, cost) }
   }
@@ -134,9 +135,9 @@ pub fn Revision.writes(self) -> List<Repair> {
   List.filled_by(@new_count, at => at).map(at => {
     storage: Storage = match @members[at].choice {
       none => :whole
-      some(choice) => :delta(Delta { base: @members[choice.base].name, size: choice.size })
+      some(choice) => :delta(Delta { base: @members[choice.base].item.name, size: choice.size })
     }
 
-    Repair { name: @members[at].name, storage }
+    Repair { name: @members[at].item.name, storage }
   })
 }

@@ -5,13 +5,9 @@ import ./options { Options }
 import ./planning { Problem }
 import ./revision { Revision }
 import ./search { Choice }
-import ./shortlist
 
 // An update that has passed `check`. The new items take the positions from `first_position` on.
 pub data Request { items: [Item], first_position: Size }
-
-// A member that looks like some item.
-type Match { member: Size, similarity: F64, position: Size }
 
 // Refuses an update that can't be made, before the caller spends time on measuring it.
 pub fn check(forest: Forest, items: [Item], counts: [ReadCount]) fails Problem {
@@ -35,52 +31,36 @@ pub fn find_writes<E>(
   request: Request,
   measure: fn(Str, Str) -> Size fails E,
 ) -> List<Repair> fails E {
-  items = request.items
-  var revision = Revision.new(forest, items, options)
+  var revision = Revision.new(forest, request.items, request.first_position, options)
   if options.max_depth == 0 { return revision.writes() }
 
-  weights = items.map(item => options.weight(item.reads, item.size))
-  for target, peers in shortlist.likely_bases(items, weights, options.candidates) {
-    (item, position) = (items[target], request.first_position + target)
-    var matches = old_matches(edit revision, forest, index, item, position)
-    for peer in peers {
-      similarity = item.sketch.similarity(items[peer].sketch)
-      matches.push(Match { member: peer, similarity, position: request.first_position + peer })
-    }
-
-    matches.sort_by(found => remoteness(found.similarity, found.position, position))
-    measure_bases(edit revision, target, matches.map(found => found.member), measure)
+  // Each item is placed just as it would be in a call of its own, after the ones before it.
+  var placed = Index.new()
+  for target, item in request.items {
+    related = index.related(item, options.candidates) + placed.related(item, options.candidates)
+    measure_bases(edit revision, target, closest(edit revision, target, related), measure)
     revision.place(target)
+    placed.add(item)
   }
 
   revision.writes()
 }
 
-// Returns the old items that are most like this one, closest first.
-fn old_matches(
-  edit revision: Revision,
-  forest: Forest,
-  index: Index,
-  item: Item,
-  position: Size,
-) -> List<Match> {
-  candidates = revision.options.candidates
-  var related = index.related(item, candidates).map(name => {
-    node = forest.nodes[name]
-    (name, item.sketch.similarity(node.item.sketch), node.position)
+// Returns the members for the named items that are most like the target, closest first.
+fn closest(edit revision: Revision, target: Size, names: [Str]) -> List<Size> {
+  found = names.map(name => revision.load(name))
+  own = revision.members[target]
+  var ranked = found.map(at => {
+    other = revision.members[at]
+
+    // Sketches can't tell very close items apart, so the caller's order breaks ties.
+    (-own.item.sketch.similarity(other.item.sketch), (other.position - own.position).abs(), at)
   })
 
-  related.sort_by(((_, similarity, other)) => remoteness(similarity, other, position))
+  ranked.sort_by(((unlikeness, distance, _)) => (unlikeness, distance))
 
   // Some will be too deep to use, so there are more of them than can be measured.
-  related.first_items(2 * candidates).map(((name, similarity, other)) => {
-    Match { member: revision.load(name), similarity, position: other }
-  })
-}
-
-// Sketches can't tell very close items apart, so the caller's order breaks ties.
-fn remoteness(similarity: F64, position: Size, from: Size) -> (F64, Int, Int) {
-  (-similarity, (position - from).abs(), position)
+  ranked.first_items(2 * revision.options.candidates).map(((_, _, at)) => at)
 }
 
 // Spends a target's places on its closest matches, and on the ancestors of the best of those, which
@@ -94,8 +74,7 @@ fn measure_bases<E>(
   options = revision.options
 
   // These are measured however deep they are, since they show how large one step of a history is.
-  placed = matches.filter(base => revision.comes_before(base, target))
-  for base in placed.first_items(options.candidates.ceil_div(4)) {
+  for base in matches.first_items(options.candidates.ceil_div(4)) {
     measure_pair(edit revision, base, target, measure)
   }
 
@@ -109,9 +88,9 @@ fn measure_bases<E>(
 // Returns the most promising ancestors of the target's closest base, and then its whole copy. A
 // delta from one is guessed to be the sum of those in between.
 fn likely_ancestors(revision: Revision, target: Size) -> List<Size> {
-  closest = revision.members[target].choices.min_by(choice => choice.size) else return []
-  way = revision.way_up(closest.base)
-  var guess = closest.size, costs = List<(F64, Size)>()
+  smallest = revision.members[target].choices.min_by(choice => choice.size) else return []
+  way = revision.way_up(smallest.base)
+  var guess = smallest.size, costs = List<(F64, Size)>()
   for steps in 1..way.size {
     guess += revision.members[way[steps - 1]].stored_size()
     costs.push((revision.shared_cost(target, guess, way.size - steps), way[steps]))
@@ -134,6 +113,6 @@ fn measure_pair<E>(
     return
   }
 
-  size = planning.ask(revision.members[base].name, revision.members[target].name, measure)
+  size = planning.ask(revision.members[base].item.name, revision.members[target].item.name, measure)
   revision.add_choice(target, Choice { base, size })
 }

@@ -76,7 +76,7 @@ test "nothing is measured if the depth limit or candidates is 0" {
 test "an update changes nothing if measuring fails partway" {
   fails_at = each(0..6)
   var plan = line_of(["a", "b"]), calls = 0
-  expect plan.update([lookalike("c"), lookalike("d")], [count("a", 7)], (_, _) => {
+  expect plan.update(["c", "d", "e"].map(name => lookalike(name)), [count("a", 7)], (_, _) => {
     if calls == fails_at { fail Offline {} }
     calls += 1
     10
