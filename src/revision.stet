@@ -1,5 +1,7 @@
 // A working copy of the part of a forest that an update looks at. The forest itself isn't changed
 // until all the measuring is done, so a failure leaves it as it was.
+part moves
+
 import ./forest { Delta, Forest, Item, Repair, Storage }
 import ./options { Options }
 import ./search { Choice }
@@ -13,6 +15,7 @@ pub data Member {
   choice: Choice? = none,
   // Every delta whose size is known, even if it's too large to use.
   choices: List<Choice> = [],
+  dependents: Set<Size> = Set(),
 }
 
 pub fn Member.stored_size(self) -> Size { @choice?.size else @item.size }
@@ -67,6 +70,8 @@ pub fn Revision.load(edit self, name: Str) -> Size {
   @by_name[name]
 }
 
+pub fn Revision.is_new(self, at: Size) -> Bool { at < @new_count }
+
 pub fn Revision.add_choice(edit self, target: Size, choice: Choice) {
   @members[target].choices.push(choice)
 }
@@ -86,6 +91,17 @@ pub fn Revision.depth(self, of: Size) -> Int {
   }
 
   depth
+}
+
+fn Revision.depth_with(self, choice: Choice?) -> Int {
+  if choice is some(link) { @depth(link.base) + 1 } else { 0 }
+}
+
+// Whether a member is `top`, or one of its descendants.
+pub fn Revision.is_within(self, member: Size, top: Size) -> Bool {
+  var at = member
+  while at != top { at = (@members[at].choice else return false).base }
+  true
 }
 
 // The deepest that a member may be as a delta of this size: within the limit, and with reads that
@@ -121,18 +137,18 @@ pub fn Revision.shared_cost(self, at: Size, stored_size: Int, depth: Int) -> F64
 pub fn Revision.place(edit self, at: Size) {
   var best: Choice? = none, lowest = @shared_cost(at, @members[at].item.size, 0)
   for choice in @members[at].choices {
-    depth = @depth(choice.base) + 1
+    depth = @depth_with(choice)
     if depth > @deepest(at, choice.size) { continue }
     cost = @shared_cost(at, choice.size, depth)
     if cost < lowest { (best, lowest) = (choice, cost) }
   }
 
-  @members[at].choice = best
+  _ = @link(Step { member: at, choice: best })
 }
 
 // Returns a write for each new member, with every base before the members that use it.
 pub fn Revision.writes(self) -> List<Repair> {
-  List.filled_by(@new_count, at => at).map(at => {
+  List.filled_by(@new_count, at => (@depth(at), at)).sorted().map(((_, at)) => {
     storage: Storage = match @members[at].choice {
       none => :whole
       some(choice) => :delta(Delta { base: @members[choice.base].item.name, size: choice.size })

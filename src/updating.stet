@@ -9,6 +9,9 @@ import ./search { Choice }
 // An update that has passed `check`. The new items take the positions from `first_position` on.
 pub data Request { items: [Item], first_position: Size }
 
+// A member that might be a good base for another, which was placed before it.
+type Offer { base: Size, target: Size }
+
 // Refuses an update that can't be made, before the caller spends time on measuring it.
 pub fn check(forest: Forest, items: [Item], counts: [ReadCount]) fails Problem {
   var added = Set<Str>(), total = forest.whole_size
@@ -34,16 +37,49 @@ pub fn find_writes<E>(
   var revision = Revision.new(forest, request.items, request.first_position, options)
   if options.max_depth == 0 { return revision.writes() }
 
-  // Each item is placed just as it would be in a call of its own, after the ones before it.
-  var placed = Index.new()
-  for target, item in request.items {
+  // Each item is placed much as it would be in a call of its own, after the ones before it.
+  var placed = Index.new(), offers = List<Offer>()
+  for at, item in request.items {
     related = index.related(item, options.candidates) + placed.related(item, options.candidates)
-    measure_bases(edit revision, target, closest(edit revision, target, related), measure)
-    revision.place(target)
+    matches = closest(edit revision, at, related)
+    for target in matches { offers.push(Offer { base: at, target }) }
+
+    // A few places are kept for the items that follow.
+    kept = if at < request.items.size - 1 { options.candidates / 4 } else { 0 }
+    measure_bases(edit revision, at, matches, options.candidates - kept, measure)
+    revision.place(at)
     placed.add(item)
   }
 
+  for offer in best_first(revision, offers.filter(offer => revision.is_new(offer.target))) {
+    measure_pair(edit revision, offer.base, offer.target, options.candidates, measure)
+  }
+
+  revision.improve(List.filled_by(request.items.size, at => at))
   revision.writes()
+}
+
+// Sorts offers by a guess at how much each would lower the sum, and drops those that are too deep.
+fn best_first(revision: Revision, offers: [Offer]) -> List<Offer> {
+  var ranked = offers.filter_map(offer => {
+    (base, target) = (revision.members[offer.base], revision.members[offer.target])
+    similarity = base.item.sketch.similarity(target.item.sketch)
+    var change = F64(target.item.size) * (1.0 - similarity) / (1.0 + similarity)
+    var depth = revision.depth(offer.base)
+
+    // The base would have to become whole first.
+    if revision.is_within(offer.base, offer.target) {
+      change += F64(base.item.size - base.stored_size()) - F64(base.weight) * F64(depth)
+      depth = 0
+    }
+
+    if depth >= revision.options.max_depth { return none }
+    shift = depth + 1 - revision.depth(offer.target)
+    (change - F64(target.stored_size()) + F64(target.weight) * F64(shift), offer)
+  })
+
+  ranked.sort_by(((change, _)) => change)
+  ranked.map(((_, offer)) => offer)
 }
 
 // Returns the members for the named items that are most like the target, closest first.
@@ -69,18 +105,19 @@ fn measure_bases<E>(
   edit revision: Revision,
   target: Size,
   matches: [Size],
+  places: Int,
   measure: fn(Str, Str) -> Size fails E,
 ) fails E {
   options = revision.options
 
   // These are measured however deep they are, since they show how large one step of a history is.
   for base in matches.first_items(options.candidates.ceil_div(4)) {
-    measure_pair(edit revision, base, target, measure)
+    measure_pair(edit revision, base, target, places, measure)
   }
 
   for base in likely_ancestors(revision, target) + matches {
     if revision.depth(base) < options.max_depth {
-      measure_pair(edit revision, base, target, measure)
+      measure_pair(edit revision, base, target, places, measure)
     }
   }
 }
@@ -106,12 +143,11 @@ fn measure_pair<E>(
   edit revision: Revision,
   base: Size,
   target: Size,
+  places: Int,
   measure: fn(Str, Str) -> Size fails E,
 ) fails E {
   known = revision.members[target].choices
-  if known.size >= revision.options.candidates or known.any(choice => choice.base == base) {
-    return
-  }
+  if known.size >= places or known.any(choice => choice.base == base) { return }
 
   size = planning.ask(revision.members[base].item.name, revision.members[target].item.name, measure)
   revision.add_choice(target, Choice { base, size })

@@ -54,6 +54,21 @@ test "a new item passes over a base that's at the depth limit" {
     == Update { writes: [delta("d", 60, "b")], change: 60 }
 }
 
+test "a new item may be a delta from one that's listed after it" {
+  var plan = deltabase.plan_measured([], [], Options { candidates: each(1, 8) })
+  sizes = each("xy50", "xy50 yx60")
+  expect plan.update([lookalike("y"), lookalike("x")], [], (a, b) => listed(sizes, a, b))
+    == Update { writes: [whole("x"), delta("y", 50, "x")], change: 1_050 }
+  expect plan.items().map(item => item.name) == ["y", "x"]
+}
+
+test "a batch of growing drafts hangs from the newest" {
+  var plan = deltabase.plan_measured([], [])
+  items = ["a", "b", "c", "d"].map(name => lookalike(name))
+  _ = plan.update(items, [], (a, b) => listed("ab90 bc90 cd90 dc10 cb10 ba10", a, b))
+  expect plan.chain("a") == ["d", "c", "b", "a"]
+}
+
 test "a new item finds its base anywhere in the plan" {
   twin = each(0, 57, 199)
   var corpus = Corpus {}

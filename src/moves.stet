@@ -1,0 +1,95 @@
+// Lowers the sum of stored size + weight * depth, one move at a time. The rules hold after each
+// step.
+part of revision
+
+type Step { member: Size, choice: Choice? }
+type Move { steps: List<Step>, change: i128 }
+
+// Makes the best moves first, until none of these members has one that lowers the sum.
+pub fn Revision.improve(edit self, movers: [Size]) {
+  // This ends, since each move lowers the sum by a whole number.
+  loop {
+    var hopeful = movers.filter_map(at => @best_move(at).map(move => (move.change, at)))
+    if hopeful.is_empty() { return }
+    hopeful.sort_by(((change, _)) => change)
+    for (expected, at) in hopeful {
+      // If an earlier move took most of the gain, this one waits to be compared with the rest
+      // again.
+      if @best_move(at) is some(move) and move.change <= expected / 2 {
+        for step in move.steps { _ = @link(step) }
+      }
+    }
+  }
+}
+
+fn Revision.best_move(edit self, at: Size) -> Move? {
+  var best = Move { steps: [], change: 0 }
+  @try_step([], 0, Step { member: at, choice: none }, edit best)
+  for choice in copy @members[at].choices {
+    step = Step { member: at, choice }
+    if not @is_within(choice.base, at) {
+      @try_step([], 0, step, edit best)
+      continue
+    }
+
+    // A descendant can be the base if it becomes whole first.
+    first = Step { member: choice.base, choice: none }
+    change = @change_of(first) else continue
+    undo = @link(first)
+    @try_step([first], change, step, edit best)
+    _ = @link(undo)
+  }
+
+  if best.change < 0 { best } else { none }
+}
+
+// Replaces `best` if one more step, after those that have been taken, would lower the sum further.
+fn Revision.try_step(edit self, taken: [Step], so_far: i128, step: Step, edit best: Move) {
+  member = @members[step.member]
+  depth = @depth(step.member)
+  size = step.choice?.size else member.item.size
+  new_depth = @depth_with(step.choice)
+
+  // This spares a walk through all of the member's descendants.
+  if new_depth >= depth and so_far + size - member.stored_size() >= best.change { return }
+
+  // A small saving isn't worth the depth that later drafts will need.
+  if new_depth > depth
+      and @shared_cost(step.member, size, new_depth)
+        > @shared_cost(step.member, member.stored_size(), depth) {
+    return
+  }
+
+  change = so_far + (@change_of(step) else return)
+  if change < best.change { best = Move { steps: taken + [step], change } }
+}
+
+// Returns how a step would change the sum, or none if it isn't allowed. Its base mustn't be one of
+// the member's descendants.
+fn Revision.change_of(edit self, step: Step) -> i128? {
+  member = @members[step.member]
+  depth = @depth_with(step.choice)
+  if step.choice is some(choice) and depth > @deepest(step.member, choice.size) { return none }
+  shift = depth - @depth(step.member)
+  var change = i128((step.choice?.size else member.item.size) - member.stored_size())
+  if shift == 0 { return change }
+
+  var moved: List<(Size, Int)> = [(step.member, depth)]
+  while moved.pop() is some((at, new_depth)) {
+    change += i128(@members[at].weight) * shift
+    for below in @members[at].dependents {
+      if shift > 0 and new_depth >= @deepest(below, @members[below].stored_size()) { return none }
+      moved.push((below, new_depth + 1))
+    }
+  }
+
+  change
+}
+
+// Takes a step, and returns the one that undoes it.
+fn Revision.link(edit self, step: Step) -> Step {
+  before = replace(edit @members[step.member].choice, step.choice)
+  if before is some(choice) { @members[choice.base].dependents.swap_remove(step.member) }
+  if step.choice is some(choice) { @members[choice.base].dependents.add(step.member) }
+  Step { member: step.member, choice: before }
+}
