@@ -159,19 +159,21 @@ pub fn Plan.remove<E>(edit self, name: Str, measure: fn(Str, Str) -> Size fails 
   Removal { repairs, freed: size_before - @forest.stored_size }
 }
 
-// Takes in new items, and records new read counts for old ones. `measure` is as for `plan`. If the
-// call fails, the plan is as it was.
+// Takes in new items, and records new read counts for old ones. `measure` is as for `plan`. It may
+// rewrite as many old items as the allowance, near the new and counted ones, if that lowers the sum
+// of stored size and priced reads. If the call fails, the plan is as it was.
 pub fn Plan.update<E>(
   edit self,
   items: [Item],
   counts: [ReadCount],
   measure: fn(Str, Str) -> Size fails E,
+  allowance: Size = 0,
 ) -> Update fails E | Problem {
   updating.check(@forest, items, counts)
   if @index is none { @index = Index.of(@forest) }
   edit lookup = @index else panic("it was just built")
   first_position = if lookup.last() is some(last) { @forest.nodes[last].position + 1 } else { 0 }
-  request = updating.Request { items, first_position }
+  request = updating.Request { items, first_position, counts, allowance }
   writes = updating.find_writes(@forest, lookup, @options, request, measure)
 
   size_before = @forest.stored_size

@@ -5,26 +5,49 @@ part of revision
 type Step { member: Size, choice: Choice? }
 type Move { steps: List<Step>, change: i128 }
 
-// Makes the best moves first, until none of these members has one that lowers the sum.
-pub fn Revision.improve(edit self, movers: [Size]) {
+// Makes the best moves first, until none of these members has one that lowers the sum. It rewrites
+// no more old members than the allowance.
+pub fn Revision.improve(edit self, movers: [Size], allowance: Size) {
+  @allowance = allowance
+
   // This ends, since each move lowers the sum by a whole number.
   loop {
     var hopeful = movers.filter_map(at => @best_move(at).map(move => (move.change, at)))
     if hopeful.is_empty() { return }
     hopeful.sort_by(((change, _)) => change)
+
+    // One move can clear the way for a better one, so half of the allowance waits for the next
+    // round.
+    reserve = @allowance / 2
     for (expected, at) in hopeful {
-      // If an earlier move took most of the gain, this one waits to be compared with the rest
-      // again.
-      if @best_move(at) is some(move) and move.change <= expected / 2 {
-        for step in move.steps { _ = @link(step) }
-      }
+      // If an earlier move took most of the gain, this one is compared with the rest again.
+      move = @best_move(at) else continue
+      if move.change > expected / 2 { continue }
+      for step in move.steps { @take_step(step) }
+      if @rewrites(move.steps) > 0 and @allowance <= reserve { break }
     }
   }
 }
 
+fn Revision.take_step(edit self, step: Step) {
+  _ = @link(step)
+  if not @is_new(step.member) {
+    @allowance -= 1
+    @write(step.member)
+  }
+}
+
+fn Revision.rewrites(self, steps: [Step]) -> Int { steps.count(step => not @is_new(step.member)) }
+
+fn Revision.may_take(self, steps: [Step]) -> Bool {
+  @rewrites(steps) <= @allowance and not steps.any(step => @members[step.member].is_written)
+}
+
 fn Revision.best_move(edit self, at: Size) -> Move? {
   var best = Move { steps: [], change: 0 }
-  @try_step([], 0, Step { member: at, choice: none }, edit best)
+  as_whole = Step { member: at, choice: none }
+  if not @may_take([as_whole]) { return none }
+  @try_step([], 0, as_whole, edit best)
   for choice in copy @members[at].choices {
     step = Step { member: at, choice }
     if not @is_within(choice.base, at) {
@@ -34,6 +57,7 @@ fn Revision.best_move(edit self, at: Size) -> Move? {
 
     // A descendant can be the base if it becomes whole first.
     first = Step { member: choice.base, choice: none }
+    if not @may_take([first, step]) { continue }
     change = @change_of(first) else continue
     undo = @link(first)
     @try_step([first], change, step, edit best)
@@ -77,6 +101,7 @@ fn Revision.change_of(edit self, step: Step) -> i128? {
   var moved: List<(Size, Int)> = [(step.member, depth)]
   while moved.pop() is some((at, new_depth)) {
     change += i128(@members[at].weight) * shift
+    @load_dependents(at)
     for below in @members[at].dependents {
       if shift > 0 and new_depth >= @deepest(below, @members[below].stored_size()) { return none }
       moved.push((below, new_depth + 1))

@@ -15,7 +15,12 @@ pub data Member {
   choice: Choice? = none,
   // Every delta whose size is known, even if it's too large to use.
   choices: List<Choice> = [],
+  measured: Size = 0,
+  // An old member's dependents are only loaded if a move needs them.
   dependents: Set<Size> = Set(),
+  has_all_dependents: Bool = false,
+  // A member has one write at most, so once it has that it can't move.
+  is_written: Bool = false,
 }
 
 pub fn Member.stored_size(self) -> Size { @choice?.size else @item.size }
@@ -27,6 +32,16 @@ pub type Revision {
   pub readonly members: List<Member> = [],
   new_count: Size,
   by_name: Map<Text, Size> = Map(),
+  written: List<Size> = [],
+  // How many more old members may be rewritten.
+  allowance: Int = 0,
+}
+
+// Unlike a new plan, an update has to choose between items that are all too deep. So this doesn't
+// stop at the item's size, but only where sums could overflow. That's more than any delta saves, so
+// such an item never moves down, and a move that lowers the sum here lowers the true one too.
+fn weight_for(reads: Size, options: Options) -> Int {
+  Int(min(i128(reads) * options.step_cost, 1 << 60))
 }
 
 pub fn Revision.new(
@@ -37,8 +52,8 @@ pub fn Revision.new(
 ) -> Revision {
   var revision = Revision { forest, options, new_count: items.size }
   for at, item in items {
-    weight = options.weight(item.reads, item.size)
-    revision.members.push(Member { item, position: first_position + at, weight })
+    (position, weight) = (first_position + at, weight_for(item.reads, options))
+    revision.members.push(Member { item, position, weight, has_all_dependents: true })
     revision.by_name[item.name] = at
   }
 
@@ -55,12 +70,13 @@ pub fn Revision.load(edit self, name: Str) -> Size {
 
   for each in reverse missing {
     node = @forest.nodes[each]
-    weight = @options.weight(node.item.reads, node.item.size)
+    weight = weight_for(node.item.reads, @options)
     var member = Member { item: node.item, position: node.position, weight }
     if node.storage is :delta(delta) {
       choice = Choice { base: @by_name[delta.base], size: delta.size }
       member.choice = choice
       member.choices.push(choice)
+      @members[choice.base].dependents.add(@members.size)
     }
 
     @by_name[each] = @members.size
@@ -70,10 +86,20 @@ pub fn Revision.load(edit self, name: Str) -> Size {
   @by_name[name]
 }
 
+fn Revision.load_dependents(edit self, at: Size) {
+  if replace(edit @members[at].has_all_dependents, true) { return }
+  for name in @forest.dependents_of(@members[at].item.name) { _ = @load(name) }
+}
+
+pub fn Revision.set_reads(edit self, at: Size, reads: Size) {
+  @members[at].weight = weight_for(reads, @options)
+}
+
 pub fn Revision.is_new(self, at: Size) -> Bool { at < @new_count }
 
 pub fn Revision.add_choice(edit self, target: Size, choice: Choice) {
   @members[target].choices.push(choice)
+  @members[target].measured += 1
 }
 
 // Lists a member and then its ancestors, ending with a whole copy.
@@ -146,9 +172,21 @@ pub fn Revision.place(edit self, at: Size) {
   _ = @link(Step { member: at, choice: best })
 }
 
-// Returns a write for each new member, with every base before the members that use it.
-pub fn Revision.writes(self) -> List<Repair> {
-  List.filled_by(@new_count, at => (@depth(at), at)).sorted().map(((_, at)) => {
+// Gives a member the next write, after any new ancestors that don't have theirs yet. Until then a
+// new member isn't in the store, and is free to move. So the store is always a part of this forest,
+// as it was after some step.
+fn Revision.write(edit self, member: Size) {
+  for at in reverse @way_up(member) {
+    if (at == member or @is_new(at)) and not replace(edit @members[at].is_written, true) {
+      @written.push(at)
+    }
+  }
+}
+
+// Returns the writes, in order.
+pub fn Revision.finish(edit self) -> List<Repair> {
+  for at in 0..@new_count { @write(at) }
+  @written.map(at => {
     storage: Storage = match @members[at].choice {
       none => :whole
       some(choice) => :delta(Delta { base: @members[choice.base].item.name, size: choice.size })

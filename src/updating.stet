@@ -7,9 +7,9 @@ import ./revision { Revision }
 import ./search { Choice }
 
 // An update that has passed `check`. The new items take the positions from `first_position` on.
-pub data Request { items: [Item], first_position: Size }
+pub data Request { items: [Item], first_position: Size, counts: [ReadCount], allowance: Size }
 
-// A member that might be a good base for another, which was placed before it.
+// A member that might be a good base for another.
 type Offer { base: Size, target: Size }
 
 // Refuses an update that can't be made, before the caller spends time on measuring it.
@@ -35,14 +35,12 @@ pub fn find_writes<E>(
   measure: fn(Str, Str) -> Size fails E,
 ) -> List<Repair> fails E {
   var revision = Revision.new(forest, request.items, request.first_position, options)
-  if options.max_depth == 0 { return revision.writes() }
+  if options.max_depth == 0 { return revision.finish() }
 
   // Each item is placed much as it would be in a call of its own, after the ones before it.
   var placed = Index.new(), offers = List<Offer>()
   for at, item in request.items {
-    related = index.related(item, options.candidates) + placed.related(item, options.candidates)
-    matches = closest(edit revision, at, related)
-    for target in matches { offers.push(Offer { base: at, target }) }
+    matches = find_matches(edit revision, at, index, placed, edit offers)
 
     // A few places are kept for the items that follow.
     kept = if at < request.items.size - 1 { options.candidates / 4 } else { 0 }
@@ -55,8 +53,76 @@ pub fn find_writes<E>(
     measure_pair(edit revision, offer.base, offer.target, options.candidates, measure)
   }
 
-  revision.improve(List.filled_by(request.items.size, at => at))
-  revision.writes()
+  movers: List<Size> = List.filled_by(request.items.size, at => at)
+  revision.improve(movers, 0)
+
+  // Nothing above depends on the allowance, and all that follows only lowers the sum.
+  if request.allowance == 0 { return revision.finish() }
+
+  var counted = Map<Size, List<Size>>()
+  for count in request.counts {
+    at = revision.load(count.name)
+    revision.set_reads(at, count.reads)
+    counted[at] = find_matches(edit revision, at, index, placed, edit offers)
+  }
+
+  // Offers get only half of a target's places, so that they're spread over more targets.
+  var budget = i128(options.candidates) * request.allowance, targets = Set.of(counted.keys())
+  for offer in best_first(revision, offers.filter(offer => not revision.is_new(offer.target))) {
+    if budget == 0 { break }
+    if measure_pair(
+      edit revision,
+      offer.base,
+      offer.target,
+      options.candidates.ceil_div(2),
+      measure,
+    ) {
+      budget -= 1
+      targets.add(offer.target)
+    }
+  }
+
+  for at, matches in counted {
+    measure_bases(edit revision, at, matches, options.candidates, measure)
+  }
+
+  // Becoming whole lowers the sum for any item whose reads cost more than its delta saves. So if
+  // there's some allowance left after this, no counted item is like that.
+  revision.improve(movers + targets.keys(), request.allowance)
+  revision.finish()
+}
+
+// Returns the old and new members that are most like this one, closest first. It's offered as a
+// base to each of them, and to the whole copy that the closest depends on.
+fn find_matches(
+  edit revision: Revision,
+  at: Size,
+  index: Index,
+  placed: Index,
+  edit offers: List<Offer>,
+) -> List<Size> {
+  (item, reach) = (revision.members[at].item, revision.options.candidates)
+  found =
+    (index.related(item, reach) + placed.related(item, reach)).map(name => revision.load(name))
+  var ranked = found.map(each => {
+    other = revision.members[each]
+
+    // Sketches can't tell very close items apart, so the caller's order breaks ties.
+    distance = (other.position - revision.members[at].position).abs()
+    (-item.sketch.similarity(other.item.sketch), distance, each)
+  })
+
+  ranked.sort_by(((unlikeness, distance, _)) => (unlikeness, distance))
+
+  // Some will be too deep to use, so there are more of them than can be measured.
+  matches = ranked.first_items(2 * reach).map(((_, _, each)) => each)
+  if matches.first() is some(closest) {
+    for target in matches + revision.way_up(closest).last_items(1) {
+      offers.push(Offer { base: at, target })
+    }
+  }
+
+  matches
 }
 
 // Sorts offers by a guess at how much each would lower the sum, and drops those that are too deep.
@@ -82,23 +148,6 @@ fn best_first(revision: Revision, offers: [Offer]) -> List<Offer> {
   ranked.map(((_, offer)) => offer)
 }
 
-// Returns the members for the named items that are most like the target, closest first.
-fn closest(edit revision: Revision, target: Size, names: [Str]) -> List<Size> {
-  found = names.map(name => revision.load(name))
-  own = revision.members[target]
-  var ranked = found.map(at => {
-    other = revision.members[at]
-
-    // Sketches can't tell very close items apart, so the caller's order breaks ties.
-    (-own.item.sketch.similarity(other.item.sketch), (other.position - own.position).abs(), at)
-  })
-
-  ranked.sort_by(((unlikeness, distance, _)) => (unlikeness, distance))
-
-  // Some will be too deep to use, so there are more of them than can be measured.
-  ranked.first_items(2 * revision.options.candidates).map(((_, _, at)) => at)
-}
-
 // Spends a target's places on its closest matches, and on the ancestors of the best of those, which
 // leave more room to grow.
 fn measure_bases<E>(
@@ -111,21 +160,23 @@ fn measure_bases<E>(
   options = revision.options
 
   // These are measured however deep they are, since they show how large one step of a history is.
-  for base in matches.first_items(options.candidates.ceil_div(4)) {
+  bases = matches.filter(base => not revision.is_within(base, target))
+  for base in bases.first_items(options.candidates.ceil_div(4)) {
     measure_pair(edit revision, base, target, places, measure)
   }
 
-  for base in likely_ancestors(revision, target) + matches {
-    if revision.depth(base) < options.max_depth {
-      measure_pair(edit revision, base, target, places, measure)
-    }
+  for base in likely_ancestors(revision, target) + bases {
+    if revision.depth(base) >= options.max_depth { continue }
+    measure_pair(edit revision, base, target, places, measure)
   }
 }
 
 // Returns the most promising ancestors of the target's closest base, and then its whole copy. A
 // delta from one is guessed to be the sum of those in between.
 fn likely_ancestors(revision: Revision, target: Size) -> List<Size> {
-  smallest = revision.members[target].choices.min_by(choice => choice.size) else return []
+  choices =
+    revision.members[target].choices.filter(each => not revision.is_within(each.base, target))
+  smallest = choices.min_by(choice => choice.size) else return []
   way = revision.way_up(smallest.base)
   var guess = smallest.size, costs = List<(F64, Size)>()
   for steps in 1..way.size {
@@ -138,17 +189,18 @@ fn likely_ancestors(revision: Revision, target: Size) -> List<Size> {
   best + [way[way.size - 1]]
 }
 
-// Does nothing if the pair's size is known, or the target has no places left.
+// Returns false, and does nothing, if the pair's size is known or the target has no places left.
 fn measure_pair<E>(
   edit revision: Revision,
   base: Size,
   target: Size,
   places: Int,
   measure: fn(Str, Str) -> Size fails E,
-) fails E {
-  known = revision.members[target].choices
-  if known.size >= places or known.any(choice => choice.base == base) { return }
-
-  size = planning.ask(revision.members[base].item.name, revision.members[target].item.name, measure)
+) -> ignorable Bool fails E {
+  member = revision.members[target]
+  if base == target or member.measured >= places { return false }
+  if member.choices.any(choice => choice.base == base) { return false }
+  size = planning.ask(revision.members[base].item.name, member.item.name, measure)
   revision.add_choice(target, Choice { base, size })
+  true
 }

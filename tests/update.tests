@@ -69,6 +69,52 @@ test "a batch of growing drafts hangs from the newest" {
   expect plan.chain("a") == ["d", "c", "b", "a"]
 }
 
+test "the newest draft can be whole, with the one before a delta from it" {
+  // With few reads or none, b only becomes whole because a can then be a delta.
+  (reads, ab) = each((100, 50), (5, 50), (0, 70))
+  var plan = line_of(["a"])
+  items = [lookalike("b", reads: reads)]
+  expect plan.update(items, [], (a, b) => listed("ab{ab} ba60", a, b), allowance: 1)
+    == Update { writes: [whole("b"), delta("a", 60, "b")], change: 60 }
+}
+
+test "a dependent moves first, so that its base can follow within the depth limit" {
+  var plan = line_of(["a", "b"], Options { max_depth: 1 })
+  writes: List<Write> = [whole("n"), delta("b", 20, "n"), delta("a", 10, "n")]
+  (allowance, change) = each((1, 970), (2, -20))
+  items = [lookalike("n", reads: 100)]
+  expect plan.update(items, [], (a, b) => listed("na10 nb20", a, b), allowance)
+    == Update { writes: writes[..allowance + 1], change }
+}
+
+test "the allowance goes to the item whose reads cost most" {
+  (first, second) = each(("b", "c"), ("c", "b"))
+  links = ["b", "c"].map(target => Measurement { base: "a", target, size: 50 })
+  var plan = deltabase.plan_measured(["a", "b", "c"].map(name => lookalike(name)), links)
+  counts = ["b", "c"].map(name => count(name, if name == first { 5_000 } else { 100 }))
+  expect plan.update([], counts, (_, _) => 1_000, 1).writes == [whole(first)]
+  expect plan.update([], counts, (_, _) => 1_000, 1).writes == [whole(second)]
+}
+
+test "an item that becomes popular moves up, and one that no longer is becomes a delta" {
+  sizes = "ad60 cd50"
+  var plan = line_of(["a", "b", "c", "d"])
+  for (reads, write) in [(1, delta("d", 60, "a")), (100, whole("d")), (0, delta("d", 50, "c"))] {
+    expect plan.update([], [count("d", reads)], (a, b) => listed(sizes, a, b), 1).writes == [write]
+  }
+}
+
+test "a new item can use an old one that the same update makes whole" {
+  var plan = line_of(["a", "b"], Options { max_depth: 1 })
+  update = plan.update([lookalike("c")], [count("b", 100)], (a, b) => listed("bc10", a, b), 1)
+  expect update == Update { writes: [whole("b"), delta("c", 10, "b")], change: 960 }
+}
+
+test "an allowance alone does nothing" {
+  var plan = line_of(["a", "b"])
+  expect plan.update([], [], (_, _) => panic("measured"), 9) == Update { writes: [], change: 0 }
+}
+
 test "a new item finds its base anywhere in the plan" {
   twin = each(0, 57, 199)
   var corpus = Corpus {}
@@ -119,11 +165,15 @@ test "new items follow the old ones, whatever has been removed or saved" {
   expect bytes.encode(saved) == bytes.encode(plan)
 }
 
-test "a count is recorded, though nothing may be rewritten" {
+test "a count is always recorded, and the same count is acted on once there's an allowance" {
   var plan = line_of(["a", "b", "c"], Options { max_depth: 2 })
   expect plan.update([], [count("c", 100)], (_, _) => panic("measured"))
     == Update { writes: [], change: 0 }
   expect plan.items().map(item => item.reads) == [0, 0, 100]
+
+  plan = reloaded(plan)
+  expect plan.update([], [count("c", 100)], (_, _) => 1_000, allowance: 1)
+    == Update { writes: [whole("c")], change: 950 }
 }
 
 test "an update that's refused changes nothing" {
