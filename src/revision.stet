@@ -150,7 +150,7 @@ fn Revision.deepest(self, at: Size, delta_size: Size) -> Int {
 // so it's shared among size / step of them, where a step is the member's cheapest delta. A deeper
 // member has room for fewer, by a power of the depth that's left. So a history climbs back toward
 // its whole copy a little at a time, and not only when it has run out of depth.
-pub fn Revision.shared_cost(self, at: Size, stored_size: Int, depth: Int) -> F64 {
+pub fn Revision.shared_cost(self, at: Size, stored_size: i128, depth: Int) -> F64 {
   member = @members[at]
   smallest = member.choices.map(choice => choice.size).min() else member.item.size
   step = F64(smallest) + F64(member.weight) + 1.0

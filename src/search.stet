@@ -100,6 +100,7 @@ fn Search.form_stars(edit self) {
     List.filled_by(@members.size, index => (@star_gain(index, offers[index], is_center), index))
   var queue = Heap.of(gains, (a, b) => a > b)
   while queue.pop((a, b) => a > b) is some((old_gain, center)) {
+    if @members[center].is_pinned { continue }
     gain = @star_gain(center, offers[center], is_center)
     if gain <= 0 { continue }
 

@@ -178,7 +178,7 @@ fn likely_ancestors(revision: Revision, target: Size) -> List<Size> {
     revision.members[target].choices.filter(each => not revision.is_within(each.base, target))
   smallest = choices.min_by(choice => choice.size) else return []
   way = revision.way_up(smallest.base)
-  var guess = smallest.size, costs = List<(F64, Size)>()
+  var guess = i128(smallest.size), costs = List<(F64, Size)>()
   for steps in 1..way.size {
     guess += revision.members[way[steps - 1]].stored_size()
     costs.push((revision.shared_cost(target, guess, way.size - steps), way[steps]))

@@ -36,7 +36,7 @@ pub fn reloaded(plan: Plan) -> Plan {
 }
 
 // The sum that README.md says the planner lowers, or none if an item can't be rebuilt.
-fn cost_of(store: Map<Text, Storage>, items: [Item], options: Options) -> Int? {
+pub fn cost_of(store: Map<Text, Storage>, items: [Item], options: Options) -> Int? {
   var cost = 0
   for item in items {
     depth = (try walk(store, item.name, options.max_depth)).size - 1

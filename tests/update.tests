@@ -128,6 +128,11 @@ test "a new item finds its base anywhere in the plan" {
   expect update.writes == [delta("new", 0, old_item.name)]
 }
 
+test "a pair may be declined with the largest size" {
+  var plan = line_of(["a", "b", "c"])
+  expect plan.update([lookalike("d")], [], (_, _) => 1 << 56).writes == [whole("d")]
+}
+
 test "nothing is measured if the depth limit or candidates is 0" {
   var plan = line_of(["a"], each(Options { max_depth: 0 }, Options { candidates: 0 }))
   expect plan.update([lookalike("b"), lookalike("c")], [], (_, _) => panic("measured")).writes
@@ -174,6 +179,19 @@ test "a count is always recorded, and the same count is acted on once there's an
   plan = reloaded(plan)
   expect plan.update([], [count("c", 100)], (_, _) => 1_000, allowance: 1)
     == Update { writes: [whole("c")], change: 950 }
+}
+
+test "a removal leaves room for a descendant whose reads have outgrown its delta" {
+  links = [("r", "x"), ("r", "y"), ("r", "z"), ("x", "p")]
+  var plan = deltabase.plan_measured(
+    ["r", "x", "y", "z", "p"].map(name => lookalike(name)),
+    links.map(((base, target)) => Measurement { base, target, size: 50 }),
+    Options { max_depth: 2 },
+  )
+
+  _ = plan.update([], [count("p", 100)], (_, _) => panic("measured"))
+  _ = plan.remove("r", (a, b) => listed("zy10 yx10", a, b))
+  expect plan.chain("p") == ["x", "p"] and plan.chain("y") == ["z", "y"]
 }
 
 test "an update that's refused changes nothing" {
