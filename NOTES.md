@@ -57,7 +57,8 @@
 - An update may also measure an item against the ancestors of its closest match, and a whole copy
   against a new or counted item that depends on it, whatever their sketches say.
 - An update may pass over the smallest difference, or store an item whole, to leave depth for later
-  items.
+  items. For the same reason, an old whole copy prefers an old base to a new one that has reads,
+  unless that takes a quarter of its size more.
 - An update never makes an item's chain longer if its reads would then cost more than its
   difference saves.
 - An update refuses a count for one of its own new items, as an unknown name.

@@ -12,3 +12,11 @@ test "a large batch stays that small too, even out of order or with edits that s
   afresh = planned(corpus, Options {}).stored_size()
   expect grown(corpus, Options {}, way).stored_size() <= afresh * 3 / 2
 }
+
+test "so does a history whose newest draft is always whole, with an allowance of 1" {
+  way = Way { batch: 1, allowance: 1, newest_reads: 100 }
+  corpus = history(1_000, 100, way)
+  plan = grown(corpus, Options {}, way)
+  expect plan.get("999")?.depth == 0
+  expect plan.stored_size() <= planned(corpus, Options {}).stored_size() * 3 / 2
+}

@@ -43,15 +43,17 @@ fn Revision.may_take(self, steps: [Step]) -> Bool {
   @rewrites(steps) <= @allowance and not steps.any(step => @members[step.member].is_written)
 }
 
+// Returns none if no move of this member lowers the sum.
 fn Revision.best_move(edit self, at: Size) -> Move? {
-  var best = Move { steps: [], change: 0 }
   as_whole = Step { member: at, choice: none }
   if not @may_take([as_whole]) { return none }
-  @try_step([], 0, as_whole, edit best)
+
+  var moves = List<Move>()
+  @try_step([], 0, as_whole, edit moves)
   for choice in copy @members[at].choices {
     step = Step { member: at, choice }
     if not @is_within(choice.base, at) {
-      @try_step([], 0, step, edit best)
+      @try_step([], 0, step, edit moves)
       continue
     }
 
@@ -60,22 +62,36 @@ fn Revision.best_move(edit self, at: Size) -> Move? {
     if not @may_take([first, step]) { continue }
     change = @change_of(first) else continue
     undo = @link(first)
-    @try_step([first], change, step, edit best)
+    @try_step([first], change, step, edit moves)
     _ = @link(undo)
   }
 
-  if best.change < 0 { best } else { none }
+  copy moves.min_by(move => move.change + @toll(move.steps[move.steps.size - 1]))
 }
 
-// Replaces `best` if one more step, after those that have been taken, would lower the sum further.
-fn Revision.try_step(edit self, taken: [Step], so_far: i128, step: Step, edit best: Move) {
+// If the newest draft is always whole, and the one before always takes it as a base, the older ones
+// sink until they reach the depth limit, and the draft above them has to stay whole. So an old
+// whole copy prefers any other base, unless that takes this many more bytes.
+fn Revision.toll(self, step: Step) -> Int {
+  base = (step.choice else return 0).base
+  member = @members[step.member]
+  is_old_whole = not @is_new(step.member) and member.choice is none
+  if is_old_whole and @is_new(base) and @members[base].weight > 0 {
+    member.item.size / 4
+  } else {
+    0
+  }
+}
+
+// Adds a move if one more step, after those that have been taken, would leave the sum lower.
+fn Revision.try_step(edit self, taken: [Step], so_far: i128, step: Step, edit moves: List<Move>) {
   member = @members[step.member]
   depth = @depth(step.member)
   size = step.choice?.size else member.item.size
   new_depth = @depth_with(step.choice)
 
   // This spares a walk through all of the member's descendants.
-  if new_depth >= depth and so_far + size - member.stored_size() >= best.change { return }
+  if new_depth >= depth and so_far + size - member.stored_size() >= 0 { return }
 
   // A small saving isn't worth the depth that later drafts will need.
   if new_depth > depth
@@ -85,7 +101,7 @@ fn Revision.try_step(edit self, taken: [Step], so_far: i128, step: Step, edit be
   }
 
   change = so_far + (@change_of(step) else return)
-  if change < best.change { best = Move { steps: taken + [step], change } }
+  if change < 0 { moves.push(Move { steps: taken + [step], change }) }
 }
 
 // Returns how a step would change the sum, or none if it isn't allowed. Its base mustn't be one of

@@ -171,11 +171,13 @@ fn measure_bases<E>(
   }
 }
 
-// Returns the most promising ancestors of the target's closest base, and then its whole copy. A
-// delta from one is guessed to be the sum of those in between.
+// Takes the target's closest base that has ancestors, and returns the most promising of them, and
+// then its whole copy. A delta from one is guessed to be the sum of those in between.
 fn likely_ancestors(revision: Revision, target: Size) -> List<Size> {
-  choices =
-    revision.members[target].choices.filter(each => not revision.is_within(each.base, target))
+  choices = revision.members[target].choices.filter(choice => {
+    revision.depth(choice.base) > 0 and not revision.is_within(choice.base, target)
+  })
+
   smallest = choices.min_by(choice => choice.size) else return []
   way = revision.way_up(smallest.base)
   var guess = i128(smallest.size), costs = List<(F64, Size)>()
