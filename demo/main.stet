@@ -1,7 +1,7 @@
-// Stores twelve drafts of a novel under a plan, removes one, and rebuilds the rest.
+// Stores twelve drafts of a novel under a plan, removes one, takes in a new one, and rebuilds them.
 import deltabase { Item, Options, Sketch }
 import ./lines
-import ./store { Drive, MemoryDrive, Store }
+import ./store { Drive, MemoryDrive, NewText, Store }
 
 // Each draft rewrites three of the sixty paragraphs.
 fn write_drafts() -> Map<Text, Text> {
@@ -19,7 +19,7 @@ fn write_drafts() -> Map<Text, Text> {
 }
 
 fn main() {
-  drafts = write_drafts()
+  var drafts = write_drafts()
   items = drafts.map((name, text) => Item {
     name,
     size: text.size,
@@ -49,6 +49,25 @@ fn main() {
     for repair in removal.repairs { Console.print("{repair.name.pad_end(8)}  {repair.storage}") }
   }
 
+  rebuild_all(edit drive, drafts)
+
+  drafts["draft-13"] = drafts["draft-11"] + "\nAt last they sighted land."
+  with Drive = edit drive {
+    var novel = Store.open()
+    update = novel.update(
+      [NewText { name: "draft-13", text: drafts["draft-13"], reads: 50 }],
+      allowance: 2,
+    )
+    Console.print(
+      "\nTaking in draft-13 changes the size by {update.change} bytes, in these writes:"
+    )
+    for write in update.writes { Console.print("{write.name.pad_end(8)}  {write.storage}") }
+  }
+
+  rebuild_all(edit drive, drafts)
+}
+
+fn rebuild_all(edit drive: MemoryDrive, drafts: Map<Text, Text>) {
   names = drive.files.keys()
   used = drive.files.values().sum(file => file.data.size)
   with Drive = edit drive {

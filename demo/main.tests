@@ -1,8 +1,9 @@
 import system { FakeLog, FakeStdout }
 
-test "every draft is rebuilt after a removal, from just the bytes that the plan said" {
+test "every draft is rebuilt after a removal and an update, from just the bytes that the plan said" {
   var stdout = FakeStdout.new()
   code = with Console = edit stdout, Log = FakeLog.new() { main() }
   expect code == 0
-  expect stdout.out.ends_with("Rebuilt 11 of 11 drafts from 5794 bytes. The plan said 5794.\n")
+  expect stdout.out.contains("Rebuilt 11 of 11 drafts from 5794 bytes. The plan said 5794.\n")
+  expect stdout.out.ends_with("Rebuilt 12 of 12 drafts from 8746 bytes. The plan said 8746.\n")
 }

@@ -1,7 +1,7 @@
 // A store of texts that follows a plan. It may stop between any two writes, and carry on later, in
 // the way that README.md describes.
 import bytes { Bytes }
-import deltabase { Item, Plan, Repair, Sketch, Storage }
+import deltabase { Item, Plan, ReadCount, Repair, Sketch, Storage }
 import ./lines
 
 // Each delta is kept with its base's name, so the store can be read even partway through repairs.
@@ -19,8 +19,17 @@ pub port Drive {
 }
 
 // The plan, and what may still have to be done to make the files match it.
-data Catalog { plan: Plan, repairs: List<Repair> = [], doomed: Text? = none }
+data Catalog {
+  plan: Plan,
+  repairs: List<Repair> = [],
+  doomed: Text? = none,
+  // An update's new texts. Until they've been written, they can't be read from the files.
+  incoming: Map<Text, Text> = Map(),
+}
+
 Catalog is Bytes
+
+pub data NewText { name: Text, text: Text, reads: Size = 0 }
 
 pub type Store { pub readonly plan: Plan }
 
@@ -43,14 +52,30 @@ pub fn Store.remove(edit self, name: Str) -> deltabase.Removal {
   removal
 }
 
-// Takes in a new text by planning again, which may change how any of the others is stored.
-pub fn Store.add(edit self, name: Str, text: Str) {
+// Takes in new texts and read counts, and rewrites no more old texts than the allowance.
+pub fn Store.update(
+  edit self,
+  texts: [NewText],
+  counts: [ReadCount] = [],
+  allowance: Size = 0,
+) -> deltabase.Update {
+  items = texts.map(new => {
+    Item { name: new.name, size: new.text.size, sketch: Sketch.of(new.text), reads: new.reads }
+  })
+
+  incoming = Map.of(texts, new => (new.name, new.text))
+  update =
+    @plan.update(items, counts, (base, target) => delta_size(incoming, base, target), allowance)
+  carry_out(Catalog { plan: @plan, repairs: update.writes, incoming })
+  update
+}
+
+// Moves to a wholly new plan that has one more text. That may change how any of the others is
+// stored.
+pub fn Store.plan_afresh(edit self, name: Str, text: Str) {
   items = @plan.items() + [Item { name, size: text.size, sketch: Sketch.of(text) }]
-  plan = deltabase.plan(items, (base, target) => {
-    from: Text = if base == name { text } else { read(base) }
-    to: Text = if target == name { text } else { read(target) }
-    lines.make_delta(from, to).size
-  }, @plan.options)
+  incoming: Map<Text, Text> = Map.of_pairs([(name, text)])
+  plan = deltabase.plan(items, (base, target) => delta_size(incoming, base, target), @plan.options)
 
   write(name, text, :whole)
   repairs = plan.entries()
@@ -61,6 +86,12 @@ pub fn Store.add(edit self, name: Str, text: Str) {
   @plan = plan
 }
 
+fn delta_size(incoming: Map<Text, Text>, base: Str, target: Str) -> Size {
+  lines.make_delta(text_of(incoming, base), text_of(incoming, target)).size
+}
+
+fn text_of(incoming: Map<Text, Text>, name: Str) -> Text { copy incoming.get(name) else read(name) }
+
 fn carry_out(catalog: Catalog) {
   // This is saved before any repair, since the old plan is wrong from the first one on.
   Drive.put_catalog(bytes.encode(catalog))
@@ -69,7 +100,9 @@ fn carry_out(catalog: Catalog) {
 
 // It does no harm to repeat any of these steps.
 fn finish(catalog: Catalog) {
-  for repair in catalog.repairs { write(repair.name, read(repair.name), repair.storage) }
+  for repair in catalog.repairs {
+    write(repair.name, text_of(catalog.incoming, repair.name), repair.storage)
+  }
 
   // The removed item goes last, since the others need it until they've been repaired.
   if catalog.doomed is some(name) { Drive.delete(name) }

@@ -46,7 +46,7 @@ fn stops_while_adding(drive: MemoryDrive, name: Str, text: Str) -> List<MemoryDr
   var recorder = recording(drive)
   with Drive = edit recorder {
     var store = Store.open()
-    store.add(name, text)
+    store.plan_afresh(name, text)
   }
 
   recorder.stops
@@ -74,7 +74,7 @@ fn expect_readable(drive: MemoryDrive, texts: Map<Text, Text>, max_depth: Size) 
 // The files are just what the saved plan says, and no work is left.
 fn expect_settled(drive: MemoryDrive) {
   catalog = bytes.try_decode<Catalog>(drive.catalog) else panic("unreadable")
-  expect catalog.repairs.is_empty() and catalog.doomed is none
+  expect catalog.repairs.is_empty() and catalog.doomed is none and catalog.incoming.is_empty()
   expect drive.files.size == catalog.plan.entries().size
   for entry in catalog.plan.entries() {
     base: Text? = if entry.storage is :delta(delta) { delta.base } else { none }
@@ -114,10 +114,6 @@ fn family(count: Size, edit rng: random.Rng) -> Map<Text, Text> {
 }
 
 fn item_of(name: Str, text: Str) -> Item { Item { name, size: text.size, sketch: Sketch.of(text) } }
-
-fn delta_size(texts: Map<Text, Text>, base: Str, target: Str) -> Size {
-  lines.make_delta(texts[base], texts[target]).size
-}
 
 test "an orphan that became a base isn't taken for a leaf after a stop" {
   opening = "It was a dark and stormy night.\nThe rain fell in torrents.\n"
@@ -179,5 +175,35 @@ test "a store carries on from every point where a move to a new plan could stop"
     expect_carries_on(stops[2..], texts, 2 * (depth % 4))
     drive = stops[stops.size - 1]
     expect_readable(drive, texts, depth % 4)
+  }
+}
+
+test "a store carries on from every point where an update could stop, within the depth limit" (
+  seed: Int,
+  depth: u8,
+) {
+  var rng = random.new(seed), texts = Map<Text, Text>()
+  options = Options { max_depth: depth % 4, step_cost: 10 }
+  var drive = created(deltabase.plan_measured([], [], options), texts)
+  for batch in family(9, edit rng).entry_list().chunks(1 + rng.below(3)) {
+    counts = texts.keys().map(name => ReadCount { name, reads: rng.below(2) * rng.below(30) })
+    arrivals =
+      batch.map(entry => NewText { name: entry.key, text: entry.value, reads: rng.below(30) })
+    var recorder = recording(drive)
+    with Drive = edit recorder {
+      var store = Store.open()
+      _ = store.update(arrivals, counts, rng.below(4))
+    }
+
+    // The caller's texts are gone after a stop, so this has only the drive to go on.
+    stops = recorder.stops
+    expect_carries_on(stops[1..], texts, options.max_depth)
+    for new in arrivals { texts[new.name] = new.text }
+    for stop in stops {
+      expect_readable(stop, texts.filter((name, _) => stop.files.has(name)), options.max_depth)
+    }
+
+    drive = stops[stops.size - 1]
+    expect_readable(drive, texts, options.max_depth)
   }
 }
