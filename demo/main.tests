@@ -5,5 +5,5 @@ test "every draft is rebuilt after a removal and an update, from just the bytes 
   code = with Console = edit stdout, Log = FakeLog.new() { main() }
   expect code == 0
   expect stdout.out.contains("Rebuilt 11 of 11 drafts from 5794 bytes. The plan said 5794.\n")
-  expect stdout.out.ends_with("Rebuilt 12 of 12 drafts from 8746 bytes. The plan said 8746.\n")
+  expect stdout.out.ends_with("Rebuilt 12 of 12 drafts from 6171 bytes. The plan said 6171.\n")
 }

@@ -49,24 +49,37 @@ fn Revision.best_move(edit self, at: Size) -> Move? {
   if not @may_take([as_whole]) { return none }
 
   var moves = List<Move>()
-  @try_step([], 0, as_whole, edit moves)
+  @try_steps([], as_whole, edit moves)
   for choice in copy @members[at].choices {
     step = Step { member: at, choice }
-    if not @is_within(choice.base, at) {
-      @try_step([], 0, step, edit moves)
-      continue
+    if @is_within(choice.base, at) {
+      // A descendant can be the base if it becomes whole first.
+      @try_steps([Step { member: choice.base, choice: none }], step, edit moves)
+    } else {
+      @try_steps(@steps_to_make_way(at, choice) else continue, step, edit moves)
     }
-
-    // A descendant can be the base if it becomes whole first.
-    first = Step { member: choice.base, choice: none }
-    if not @may_take([first, step]) { continue }
-    change = @change_of(first) else continue
-    undo = @link(first)
-    @try_step([first], change, step, edit moves)
-    _ = @link(undo)
   }
 
   copy moves.min_by(move => move.change + @toll(move.steps[move.steps.size - 1]))
+}
+
+// A dependent that would be pushed too deep can move to the same base first. Returns none if one of
+// them wasn't measured against it.
+fn Revision.steps_to_make_way(edit self, at: Size, choice: Choice) -> List<Step>? {
+  shift = @depth_with(choice) - @depth(at)
+  var steps = List<Step>()
+  if shift <= 0 or choice.size >= @members[at].stored_size() { return steps }
+
+  @load_dependents(at)
+  for below in @members[at].dependents.keys() {
+    fits = @depth(below) + shift <= @deepest(below, @members[below].stored_size())
+    if fits and @change_below(below, shift) is not none { continue }
+    other = try @members[below].choices.first_where(each => each.base == choice.base)
+    steps.push(Step { member: below, choice: other })
+  }
+
+  // The order of dependents depends on how the forest was built, which a saved plan doesn't keep.
+  steps.sorted_by(step => @members[step.member].position)
 }
 
 // If the newest draft is always whole, and the one before always takes it as a base, the older ones
@@ -83,44 +96,64 @@ fn Revision.toll(self, step: Step) -> Int {
   }
 }
 
-// Adds a move if one more step, after those that have been taken, would leave the sum lower.
-fn Revision.try_step(edit self, taken: [Step], so_far: i128, step: Step, edit moves: List<Move>) {
-  member = @members[step.member]
-  depth = @depth(step.member)
-  size = step.choice?.size else member.item.size
-  new_depth = @depth_with(step.choice)
+// Takes some first steps, tries a last one, and undoes them. If all of them are allowed, and
+// together they lower the sum, they're added as a move.
+fn Revision.try_steps(edit self, first: [Step], last: Step, edit moves: List<Move>) {
+  steps = first + [last]
+  if not @may_take(steps) { return }
 
-  // This spares a walk through all of the member's descendants.
-  if new_depth >= depth and so_far + size - member.stored_size() >= 0 { return }
-
-  // A small saving isn't worth the depth that later drafts will need.
-  if new_depth > depth
-      and @shared_cost(step.member, size, new_depth)
-        > @shared_cost(step.member, member.stored_size(), depth) {
-    return
+  var change: i128 = 0, undo = List<Step>()
+  for step in first {
+    change += @change_of(step) else break
+    undo.push(@link(step))
   }
 
-  change = so_far + (@change_of(step) else return)
-  if change < 0 { moves.push(Move { steps: taken + [step], change }) }
+  if undo.size == first.size and @is_promising(last, change) and @change_of(last) is some(more) {
+    if change + more < 0 { moves.push(Move { steps, change: change + more }) }
+  }
+
+  for step in reverse undo { _ = @link(step) }
+}
+
+// Judges a step by its own member, which spares a walk through all of the descendants.
+fn Revision.is_promising(self, step: Step, change_so_far: i128) -> Bool {
+  member = @members[step.member]
+  (depth, new_depth) = (@depth(step.member), @depth_with(step.choice))
+  size = step.choice?.size else member.item.size
+  if new_depth < depth { return true }
+
+  // A small saving isn't worth the depth that later drafts will need.
+  change_so_far + size < member.stored_size()
+    and (new_depth == depth
+      or @shared_cost(step.member, size, new_depth)
+        <= @shared_cost(step.member, member.stored_size(), depth))
 }
 
 // Returns how a step would change the sum, or none if it isn't allowed. Its base mustn't be one of
 // the member's descendants.
 fn Revision.change_of(edit self, step: Step) -> i128? {
-  member = @members[step.member]
-  depth = @depth_with(step.choice)
-  if step.choice is some(choice) and depth > @deepest(step.member, choice.size) { return none }
-  shift = depth - @depth(step.member)
-  var change = i128((step.choice?.size else member.item.size) - member.stored_size())
-  if shift == 0 { return change }
+  shift = @depth_with(step.choice) - @depth(step.member)
+  if step.choice is some(choice) and @depth_with(choice) > @deepest(step.member, choice.size) {
+    return none
+  }
 
-  var moved: List<(Size, Int)> = [(step.member, depth)]
-  while moved.pop() is some((at, new_depth)) {
-    change += i128(@members[at].weight) * shift
+  member = @members[step.member]
+  own = i128(member.weight) * shift
+    + (step.choice?.size else member.item.size)
+    - member.stored_size()
+  own + try @change_below(step.member, shift)
+}
+
+// Returns how the sum would change if a member's descendants were this much deeper, or none if that
+// would push one of them too deep.
+fn Revision.change_below(edit self, top: Size, shift: Int) -> i128? {
+  var change: i128 = 0, waiting: List<(Size, Int)> = [(top, @depth(top) + shift)]
+  while shift != 0 and waiting.pop() is some((at, depth)) {
     @load_dependents(at)
     for below in @members[at].dependents {
-      if shift > 0 and new_depth >= @deepest(below, @members[below].stored_size()) { return none }
-      moved.push((below, new_depth + 1))
+      if shift > 0 and depth >= @deepest(below, @members[below].stored_size()) { return none }
+      change += i128(@members[below].weight) * shift
+      waiting.push((below, depth + 1))
     }
   }
 

@@ -87,6 +87,14 @@ test "a dependent moves first, so that its base can follow within the depth limi
     == Update { writes: writes[..allowance + 1], change }
 }
 
+test "a dependent takes a larger delta, if that lets its base save more" {
+  var plan = line_of(["a", "b"], Options { max_depth: 1 })
+  (allowance, writes) = each((1, 1), (2, 3))
+  items = [lookalike("n", reads: 100)]
+  expect plan.update(items, [], (a, b) => listed("na10 nb60", a, b), allowance).writes
+    == [whole("n"), delta("b", 60, "n"), delta("a", 10, "n")][..writes]
+}
+
 test "the allowance goes to the item whose reads cost most" {
   (first, second) = each(("b", "c"), ("c", "b"))
   links = ["b", "c"].map(target => Measurement { base: "a", target, size: 50 })
