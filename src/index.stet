@@ -20,19 +20,33 @@ pub fn Index.new() -> Index {
 }
 
 pub fn Index.of(forest: Forest) -> Index {
-  var index = Index.new()
+  var index = Index.new(), keys = List.filled(bin_count, List<u64>())
   for (_, name) in forest.nodes.map((name, node) => (node.position, copy name)).sorted() {
-    index.add(forest.nodes[name].item)
+    number = index.add_name(name)
+    sketch = forest.nodes[name].item.sketch
+    for bin, edit list in keys {
+      if sketch.bin(bin) != empty_bin { list.push(key(sketch.bin(bin), number)) }
+    }
+  }
+
+  // Filling one bin at a time is several times faster than adding one item at a time.
+  for bin in 0..bin_count {
+    index.bins[bin] = SortedSet.of(replace(edit keys[bin], []).sorted())
   }
 
   index
 }
 
+fn Index.add_name(edit self, name: Str) -> u32 {
+  number = @next_number()
+  @numbers[name] = number
+  _ = @names.put(number, name)
+  number
+}
+
 // Adds an item that follows all the others.
 pub fn Index.add(edit self, item: Item) {
-  number = @next_number()
-  @numbers[item.name] = number
-  _ = @names.put(number, item.name)
+  number = @add_name(item.name)
   for bin, edit keys in @bins {
     value = item.sketch.bin(bin)
     if value != empty_bin { _ = keys.add(key(value, number)) }
