@@ -169,6 +169,35 @@ pub fn Plan.update<E>(
   measure: fn(Str, Str) -> Size fails E,
   allowance: Size = 0,
 ) -> Update fails E | Problem {
+  claim if fails { identical(@forest, old @forest) }
+  claim @options == old @options
+  claim if succeeds { result.change == @stored_size() - (old self).stored_size() }
+
+  // The plan gains the new items, and the old ones keep all but the counts that were given.
+  claim if succeeds {
+    every item in items { @forest.item(item.name) == item }
+  }
+
+  claim if succeeds {
+    every name: Text {
+      items.any(item => item.name == name)
+        or @forest.item(name) == forest.recounted((old @forest).item(name), counts)
+    }
+  }
+
+  // The writes are all that changes in how items are stored.
+  claim if succeeds {
+    every name: Text {
+      @get(name)?.storage
+        == forest.storage_after(result.writes, name, (old self).get(name)?.storage)
+    }
+  }
+
+  // A store may stop after any of the writes, and still rebuild every item within the depth limit.
+  claim if succeeds {
+    every stop in 0..=result.writes.size { (old @forest).is_readable_after(result.writes[..stop]) }
+  }
+
   updating.check(@forest, items, counts)
   if @index is none { @index = Index.of(@forest) }
   edit lookup = @index else panic("it was just built")
@@ -178,8 +207,8 @@ pub fn Plan.update<E>(
 
   size_before = @forest.stored_size
   for item in items { lookup.add(item) }
-  @forest.set_reads(counts)
   @forest.update(items, first_position, writes)
+  @forest.set_reads(counts)
   Update { writes, change: @forest.stored_size - size_before }
 }
 

@@ -1,6 +1,6 @@
 // This file is only here for its proofs. A function that takes a closure is proved for the closures
 // that it's given, so these pass one that may give any answer or fail.
-import ./deltabase { Item, Options, Plan }
+import ./deltabase { Item, Options, Plan, ReadCount }
 import ./src/planning
 
 pub type Answers = Map<(Text, Text), Size>
@@ -26,6 +26,40 @@ pub fn remove_one(edit plan: Plan, name: Str, answers: Answers, other_size: Size
   claim succeeds == ((old plan).get(name) is not none)
 
   _ = plan.remove(name, (base, target) => answers.get((base, target)) else other_size)
+}
+
+pub fn update_with_any_answers(
+  edit plan: Plan,
+  items: [Item],
+  counts: [ReadCount],
+  answers: Answers,
+  allowance: Size,
+) {
+  _ = plan.update(items, counts, (base, target) => look_up(answers, base, target), allowance)
+}
+
+// If measuring doesn't fail, an update is only refused for its names, or for sizes that overflow.
+pub fn update_any(
+  edit plan: Plan,
+  items: [Item],
+  counts: [ReadCount],
+  answers: Answers,
+  other_size: Size,
+  allowance: Size,
+) {
+  claim succeeds
+    == (items.all_distinct(item => item.name)
+      and items.all(item => (old plan).get(item.name) is none)
+      and (old plan).whole_size() + items.sum(item => item.size) <= Int.max_value()
+      and counts.all_distinct(count => count.name)
+      and counts.all(count => (old plan).get(count.name) is not none))
+
+  _ = plan.update(
+    items,
+    counts,
+    (base, target) => answers.get((base, target)) else other_size,
+    allowance,
+  )
 }
 
 // Whatever is removed, in whatever order, an item that wasn't removed can still be rebuilt.

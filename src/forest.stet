@@ -213,20 +213,66 @@ pub fn Forest.remove(edit self, name: Str, repairs: [Repair]) {
 }
 
 pub fn Forest.set_reads(edit self, counts: [ReadCount]) {
-  for count in counts { @nodes[count.name].item.reads = count.reads }
+  claim @max_depth == old @max_depth and @stored_size == old @stored_size
+  claim every name: Text { @storage(name) == (old self).storage(name) }
+  claim every name: Text { @item(name) == recounted((old self).item(name), counts) }
+
+  spec before = self
+  for at, count in counts {
+    invariant every name: Text { @storage(name) == before.storage(name) }
+    invariant every name: Text { @item(name) == recounted(before.item(name), counts[..at]) }
+
+    @nodes[count.name].item.reads = count.reads
+  }
 }
 
 // Makes the writes in order, just as a store will. So the rules hold after each one. The new items
 // take the positions from `first_position` on. It panics unless each of them has a write.
 pub fn Forest.update(edit self, items: [Item], first_position: Size, writes: [Repair]) {
+  claim @max_depth == old @max_depth
+  claim every item in items { @item(item.name) == item }
+  claim every name: Text {
+    items.any(item => item.name == name) or @item(name) == (old self).item(name)
+  }
+
+  claim every name: Text {
+    @storage(name) == storage_after(writes, name, (old self).storage(name))
+  }
+
+  claim every stop in 0..=writes.size { (old self).is_readable_after(writes[..stop]) }
+
   var waiting = Map<Str, Size>()
-  for at, item in items { waiting[item.name] = at }
-  for write in writes {
+  for at, item in items {
+    invariant every done in 0..at { waiting.get(items[done].name) == done }
+    invariant every name, index in waiting { index < at and items[index].name == name }
+
+    if waiting.put(item.name, at) is not none { panic("the new items have different names") }
+  }
+
+  spec before = self
+  proof stays_readable(before, self, writes[..0])
+  for made, write in writes {
+    invariant @max_depth == before.max_depth
+    invariant every name, at in waiting { at < items.size and items[at].name == name }
+    invariant every at, item in items {
+      waiting.get(item.name) == at or (not waiting.has(item.name) and @item(item.name) == item)
+    }
+
+    invariant every key: Text {
+      items.any(item => item.name == key) or @item(key) == before.item(key)
+    }
+
+    invariant every key: Text {
+      @storage(key) == storage_after(writes[..made], key, before.storage(key))
+    }
+
     if waiting.swap_remove(write.name) is some(at) {
       @add_leaf(items[at], first_position + at, write.storage)
     } else {
       @repair(write)
     }
+
+    proof stays_readable(before, self, writes[..made + 1])
   }
 
   if not waiting.is_empty() { panic("every new item has a write") }
@@ -305,8 +351,17 @@ pub spec fn Forest.item(self, name: Text) -> Item? { @nodes.get(name)?.item }
 
 pub spec fn Forest.storage(self, name: Text) -> Storage? { @nodes.get(name)?.storage }
 
+// An item, with the last of these counts that's for it.
+pub spec fn recounted(item: Item?, counts: [ReadCount]) -> Item? {
+  last = counts.last() else return item
+  earlier = try recounted(item, counts[..counts.size - 1])
+  if earlier.name == last.name { Item { ..earlier, reads: last.reads } } else { earlier }
+}
+
 // How a store holds an item once it has made these repairs, if it held it as `before`.
 pub spec fn storage_after(repairs: [Repair], name: Text, before: Storage?) -> Storage? {
+  claim (result is none) == (before is none and not repairs.any(repair => repair.name == name))
+
   last = repairs.last() else return before
   if last.name == name {
     last.storage
@@ -316,9 +371,13 @@ pub spec fn storage_after(repairs: [Repair], name: Text, before: Storage?) -> St
 }
 
 // A store that matched this forest, and has made just these repairs, can rebuild every item within
-// the depth limit.
+// the depth limit. That includes any new ones that the repairs wrote.
 pub spec fn Forest.is_readable_after(self, made: [Repair]) -> Bool {
-  every name, _ in @nodes { @can_rebuild(made, name, @max_depth) }
+  every name: Text {
+    if @nodes.has(name) or made.any(repair => repair.name == name) {
+      @can_rebuild(made, name, @max_depth)
+    }
+  }
 }
 
 pub spec fn Forest.can_rebuild(self, made: [Repair], name: Text, steps: Int) -> Bool {

@@ -14,17 +14,42 @@ type Offer { base: Size, target: Size }
 
 // Refuses an update that can't be made, before the caller spends time on measuring it.
 pub fn check(forest: Forest, items: [Item], counts: [ReadCount]) fails Problem {
+  claim succeeds == is_valid(forest, items, counts)
+
   var added = Set<Str>(), total = forest.whole_size
-  for item in items {
+  for at, item in items {
+    invariant total == forest.whole_size + items[..at].sum(each => each.size)
+    invariant every name: Text {
+      added.has(name) == any done in 0..at { items[done].name == name }
+    }
+
+    invariant items[..at].all_distinct(each => each.name)
+    invariant every done in 0..at { not forest.nodes.has(items[done].name) }
+
     if forest.nodes.has(item.name) or not added.add(item.name) { fail :duplicate_name(item.name) }
     total = total.checked_add(item.size) else fail :too_large
   }
 
   var counted = Set<Str>()
-  for count in counts {
+  for at, count in counts {
+    invariant every name: Text {
+      counted.has(name) == any done in 0..at { counts[done].name == name }
+    }
+
+    invariant counts[..at].all_distinct(each => each.name)
+    invariant every done in 0..at { forest.nodes.has(counts[done].name) }
+
     if not forest.nodes.has(count.name) { fail :unknown_name(count.name) }
     if not counted.add(count.name) { fail :duplicate_count(count.name) }
   }
+}
+
+pub spec fn is_valid(forest: Forest, items: [Item], counts: [ReadCount]) -> Bool {
+  items.all_distinct(item => item.name)
+    and items.all(item => not forest.nodes.has(item.name))
+    and forest.whole_size + items.sum(item => item.size) <= Int.max_value()
+    and counts.all_distinct(count => count.name)
+    and counts.all(count => forest.nodes.has(count.name))
 }
 
 pub fn find_writes<E>(

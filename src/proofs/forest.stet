@@ -3,14 +3,13 @@ part of forest
 // A store is readable if it matches a forest, since every forest keeps the rules.
 proof fn stays_readable(before: Forest, now: Forest, made: [Repair]) {
   require now.max_depth == before.max_depth
-  require every key: Text { now.item(key) == before.item(key) }
   require every key: Text {
     now.storage(key) == storage_after(made, key, before.storage(key))
   }
 
   claim before.is_readable_after(made)
 
-  prove every name, _ in before.nodes { before.can_rebuild(made, name, before.max_depth) } by {
+  prove every name, _ in now.nodes { before.can_rebuild(made, name, before.max_depth) } by {
     rebuilds_within_depth(before, now, made, name, before.max_depth)
   }
 }
