@@ -7,6 +7,7 @@ import ./src/forest { Forest, Node }
 import ./src/index { Index }
 import ./src/options as settings
 import ./src/planning
+import ./src/proposal
 import ./src/removal
 import ./src/sketch
 import ./src/updating
@@ -198,11 +199,15 @@ pub fn Plan.update<E>(
     every stop in 0..=result.writes.size { (old @forest).is_readable_after(result.writes[..stop]) }
   }
 
+  claim if succeeds {
+    updating.keeps_to_allowance(old @forest, result.writes, allowance)
+  }
+
   updating.check(@forest, items, counts)
   if @index is none { @index = Index.of(@forest) }
   edit lookup = @index else panic("it was just built")
   first_position = if lookup.last() is some(last) { @forest.nodes[last].position + 1 } else { 0 }
-  request = updating.Request { items, first_position, counts, allowance }
+  request = proposal.Request { items, first_position, counts, allowance }
   writes = updating.find_writes(@forest, lookup, @options, request, measure)
 
   size_before = @forest.stored_size

@@ -30,6 +30,10 @@ pub Storage is Shown {
   }
 }
 
+internal fn Storage.base(self) -> Str? {
+  if self is :delta(delta) { delta.base } else { none }
+}
+
 pub data ReadCount { name: Text, reads: Size }
 
 // A new way to store an item.
@@ -44,9 +48,7 @@ pub data Node {
   depth: Size,
 }
 
-pub fn Node.base(self) -> Str? {
-  if @storage is :delta(delta) { delta.base } else { none }
-}
+pub fn Node.base(self) -> Str? { @storage.base() }
 
 pub fn Node.stored_size(self) -> Size {
   claim result == if @storage is :delta(delta) { delta.size } else { @item.size }

@@ -1,16 +1,11 @@
-// Works out the writes that bring a live plan up to date.
+// Works out the writes that bring a live plan up to date. The search isn't proved, so all that it
+// asks and answers is checked here.
 import ./forest { Forest, Item, ReadCount, Repair }
 import ./index { Index }
+import ./ledger { Ledger }
 import ./options { Options }
 import ./planning { Problem }
-import ./revision { Revision }
-import ./search { Choice }
-
-// An update that has passed `check`. The new items take the positions from `first_position` on.
-pub data Request { items: [Item], first_position: Size, counts: [ReadCount], allowance: Size }
-
-// A member that might be a good base for another.
-type Offer { base: Size, target: Size }
+import ./proposal { Request }
 
 // Refuses an update that can't be made, before the caller spends time on measuring it.
 pub fn check(forest: Forest, items: [Item], counts: [ReadCount]) fails Problem {
@@ -59,175 +54,59 @@ pub fn find_writes<E>(
   request: Request,
   measure: fn(Str, Str) -> Size fails E,
 ) -> List<Repair> fails E {
-  var revision = Revision.new(forest, request.items, request.first_position, options)
-  if options.max_depth == 0 { return revision.finish() }
+  claim if succeeds { keeps_to_allowance(forest, result, request.allowance) }
 
-  // Each item is placed much as it would be in a call of its own, after the ones before it.
-  var placed = Index.new(), offers = List<Offer>()
-  for at, item in request.items {
-    matches = find_matches(edit revision, at, index, placed, edit offers)
-
-    // A few places are kept for the items that follow.
-    kept = if at < request.items.size - 1 { options.candidates / 4 } else { 0 }
-    measure_bases(edit revision, at, matches, options.candidates - kept, measure)
-    revision.place(at)
-    placed.add(item)
-  }
-
-  for offer in best_first(revision, offers.filter(offer => revision.is_new(offer.target))) {
-    measure_pair(edit revision, offer.base, offer.target, options.candidates, measure)
-  }
-
-  movers: List<Size> = List.filled_by(request.items.size, at => at)
-  revision.improve(movers, 0)
-
-  // Nothing above depends on the allowance, and all that follows only lowers the sum.
-  if request.allowance == 0 { return revision.finish() }
-
-  var counted = Map<Size, List<Size>>()
-  for count in request.counts {
-    at = revision.load(count.name)
-    revision.set_reads(at, count.reads)
-    counted[at] = find_matches(edit revision, at, index, placed, edit offers)
-  }
-
-  // Offers get only half of a target's places, so that they're spread over more targets.
-  var budget = i128(options.candidates) * request.allowance, targets = Set.of(counted.keys())
-  for offer in best_first(revision, offers.filter(offer => not revision.is_new(offer.target))) {
-    if budget == 0 { break }
-    if measure_pair(
-      edit revision,
-      offer.base,
-      offer.target,
-      options.candidates.ceil_div(2),
-      measure,
-    ) {
-      budget -= 1
-      targets.add(offer.target)
-    }
-  }
-
-  for at, matches in counted {
-    measure_bases(edit revision, at, matches, options.candidates, measure)
-  }
-
-  // Becoming whole lowers the sum for any item whose reads cost more than its delta saves. So if
-  // there's some allowance left after this, no counted item is like that.
-  revision.improve(movers + targets.keys(), request.allowance)
-  revision.finish()
-}
-
-// Returns the old and new members that are most like this one, closest first. It's offered as a
-// base to each of them, and to the whole copy that the closest depends on.
-fn find_matches(
-  edit revision: Revision,
-  at: Size,
-  index: Index,
-  placed: Index,
-  edit offers: List<Offer>,
-) -> List<Size> {
-  (item, reach) = (revision.members[at].item, revision.options.candidates)
-  found =
-    (index.related(item, reach) + placed.related(item, reach)).map(name => revision.load(name))
-  var ranked = found.map(each => {
-    other = revision.members[each]
-
-    // Sketches can't tell very close items apart, so the caller's order breaks ties.
-    distance = (other.position - revision.members[at].position).abs()
-    (-item.sketch.similarity(other.item.sketch), distance, each)
+  shares = request.items.size + request.counts.size + request.allowance
+  var measured = Ledger.new(options.candidates, shares)
+  writes = proposal.propose_writes(forest, index, options, request, (base, target) => {
+    if request.allowance == 0 and forest.nodes.has(target) { panic("only new items are targets") }
+    measured.ask(base, target, measure)
   })
 
-  ranked.sort_by(((unlikeness, distance, _)) => (unlikeness, distance))
+  check_writes(forest, writes, measured.answers, request.allowance)
+  writes
+}
 
-  // Some will be too deep to use, so there are more of them than can be measured.
-  matches = ranked.first_items(2 * reach).map(((_, _, each)) => each)
-  if matches.first() is some(closest) {
-    for target in matches + revision.way_up(closest).last_items(1) {
-      offers.push(Offer { base: at, target })
+fn check_writes(
+  forest: Forest,
+  writes: [Repair],
+  answers: Map<(Text, Text), Size>,
+  allowance: Size,
+) {
+  claim keeps_to_allowance(forest, writes, allowance)
+  claim every write in writes {
+    if write.storage is :delta(delta) { answers.get((delta.base, write.name)) == delta.size }
+  }
+
+  if writes.count(write => forest.nodes.has(write.name)) > allowance {
+    panic("the search keeps to the allowance")
+  }
+
+  var written = Set<Str>()
+  for at, write in writes {
+    invariant every done in 0..at { written.has(writes[done].name) }
+    invariant writes[..at].all_distinct(each => each.name)
+
+    if not written.add(write.name) { panic("an item is written once") }
+    if write.storage is :delta(delta) and answers.get((delta.base, write.name)) != delta.size {
+      panic("every delta was measured")
+    }
+
+    if forest.nodes.get(write.name) is some(node) and node.base() == write.storage.base() {
+      panic("an old item is only written to change its base")
     }
   }
-
-  matches
 }
 
-// Sorts offers by a guess at how much each would lower the sum, and drops those that are too deep.
-fn best_first(revision: Revision, offers: [Offer]) -> List<Offer> {
-  var ranked = offers.filter_map(offer => {
-    (base, target) = (revision.members[offer.base], revision.members[offer.target])
-    similarity = base.item.sketch.similarity(target.item.sketch)
-    var change = F64(target.item.size) * (1.0 - similarity) / (1.0 + similarity)
-    var depth = revision.depth(offer.base)
-
-    // The base would have to become whole first.
-    if revision.is_within(offer.base, offer.target) {
-      change += F64(base.item.size - base.stored_size()) - F64(base.weight) * F64(depth)
-      depth = 0
+// No item is written twice, and no more old ones than the allowance. Each of those gets another
+// base, or becomes whole.
+pub spec fn keeps_to_allowance(forest: Forest, writes: [Repair], allowance: Size) -> Bool {
+  writes.all_distinct(write => write.name)
+    and writes.count(write => forest.nodes.has(write.name)) <= allowance
+    and every write in writes {
+      match write.storage {
+        :whole => forest.storage(write.name) != :whole
+        :delta(delta) => not forest.is_based_on(write.name, delta.base)
+      }
     }
-
-    if depth >= revision.options.max_depth { return none }
-    shift = depth + 1 - revision.depth(offer.target)
-    (change - F64(target.stored_size()) + F64(target.weight) * F64(shift), offer)
-  })
-
-  ranked.sort_by(((change, _)) => change)
-  ranked.map(((_, offer)) => offer)
-}
-
-// Spends a target's places on its closest matches, and on the ancestors of the best of those, which
-// leave more room to grow.
-fn measure_bases<E>(
-  edit revision: Revision,
-  target: Size,
-  matches: [Size],
-  places: Int,
-  measure: fn(Str, Str) -> Size fails E,
-) fails E {
-  options = revision.options
-
-  // These are measured however deep they are, since they show how large one step of a history is.
-  bases = matches.filter(base => not revision.is_within(base, target))
-  for base in bases.first_items(options.candidates.ceil_div(4)) {
-    measure_pair(edit revision, base, target, places, measure)
-  }
-
-  for base in likely_ancestors(revision, target) + bases {
-    if revision.depth(base) >= options.max_depth { continue }
-    measure_pair(edit revision, base, target, places, measure)
-  }
-}
-
-// Takes the target's closest base that has ancestors, and returns the most promising of them, and
-// then its whole copy. A delta from one is guessed to be the sum of those in between.
-fn likely_ancestors(revision: Revision, target: Size) -> List<Size> {
-  choices = revision.members[target].choices.filter(choice => {
-    revision.depth(choice.base) > 0 and not revision.is_within(choice.base, target)
-  })
-
-  smallest = choices.min_by(choice => choice.size) else return []
-  way = revision.way_up(smallest.base)
-  var guess = i128(smallest.size), costs = List<(F64, Size)>()
-  for steps in 1..way.size {
-    guess += revision.members[way[steps - 1]].stored_size()
-    costs.push((revision.shared_cost(target, guess, way.size - steps), way[steps]))
-  }
-
-  costs.sort_by(((cost, _)) => cost)
-  best = costs.first_items(revision.options.candidates.ceil_div(3)).map(((_, base)) => base)
-  best + [way[way.size - 1]]
-}
-
-// Returns false, and does nothing, if the pair's size is known or the target has no places left.
-fn measure_pair<E>(
-  edit revision: Revision,
-  base: Size,
-  target: Size,
-  places: Int,
-  measure: fn(Str, Str) -> Size fails E,
-) -> ignorable Bool fails E {
-  member = revision.members[target]
-  if base == target or member.measured >= places { return false }
-  if member.choices.any(choice => choice.base == base) { return false }
-  size = planning.ask(revision.members[base].item.name, member.item.name, measure)
-  revision.add_choice(target, Choice { base, size })
-  true
 }
