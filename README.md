@@ -22,16 +22,28 @@ fn main() {
 
   items = drafts.map((name, text) => Item { name, size: text.size, sketch: Sketch.of(text) })
   options = Options { max_depth: 4 }
-  var plan = deltabase.plan(items, (base, target) => delta_size(drafts[base], drafts[target]), options)
+  var plan =
+    deltabase.plan(items, (base, target) => delta_size(drafts[base], drafts[target]), options)
   for entry in plan.entries() { Console.print("{entry.name}: {entry.storage}") }
   Console.print("saves {plan.savings()} of {plan.whole_size()} bytes")
 
   removal = plan.remove("v3", (base, target) => delta_size(drafts[base], drafts[target]))
   for repair in removal.repairs { Console.print("repair {repair.name}: {repair.storage}") }
+
+  text = opening + "Ann left. Bo stayed. Or did he?"
+  drafts["v4"] = text
+  newest = Item { name: "v4", size: text.size, sketch: Sketch.of(text), reads: 50 }
+  update = plan.update(
+    [newest],
+    [],
+    (base, target) => delta_size(drafts[base], drafts[target]),
+    allowance: 1,
+  )
+  for write in update.writes { Console.print("write {write.name}: {write.storage}") }
 }
 ```
 
-demo/main.stet goes further: it stores real deltas, removes a draft safely and rebuilds the rest. Run it with `stet run demo/main.stet`.
+demo/main.stet goes further: it stores real deltas, safely removes a draft and takes in another, and rebuilds them all. Run it with `stet run demo/main.stet`.
 
 ## Calls
 | Call | What it does |
@@ -43,7 +55,8 @@ demo/main.stet goes further: it stores real deltas, removes a draft safely and r
 | `plan.chain(name)` | Lists what to read to rebuild an item, starting with a whole copy. |
 | `plan.whole_size()`, `plan.stored_size()`, `plan.savings()` | The totals, in bytes. |
 | `plan.remove(name, measure)` | Takes an item out, and returns the `repairs` and the bytes `freed`. |
-| `plan.items()` | Returns the items. To take in new ones, add them to these and plan again. |
+| `plan.update(items, counts, measure, allowance)` | Takes in new items and new read counts, and returns the `writes` and the `change` in stored size. |
+| `plan.items()` | Returns the items, with their latest counts. Pass them to `plan` to plan afresh. |
 | `bytes.encode(plan)`, `bytes.try_decode<Plan>(data)` | Saves and loads a plan, with its sketches. Damaged bytes may load as another plan, so keep a checksum if your storage doesn't. |
 
 | Option | Default | Meaning |
@@ -54,6 +67,17 @@ demo/main.stet goes further: it stores real deltas, removes a draft safely and r
 
 Give a popular item a count of `reads`, which is 0 by default. The planner looks for the lowest sum of `stored size + step_cost * reads * depth` over all items. If you know which items are related, list them in that order, since it breaks ties between sketches. Sketch content before you compress or encrypt it.
 
+## Keeping a plan up to date
+`plan.update` takes any number of new items, and a `ReadCount { name, reads }` for any old ones. The `allowance` is the most old items that it may rewrite, and is 0 by default.
+
+- Each new item has one write, and follows the old ones in your order. It's whole, or a delta from an old or new item anywhere in the plan, with reads that cost no more than the delta saves. It may not get the smallest delta, since later drafts need some depth too.
+- The allowance goes to lowering the sum above, among items that are near the new and counted ones. An old item has a write only if it takes another base or becomes whole. The sum is never higher than with an allowance of 0.
+- Counts are always recorded. If any allowance is left over, no item whose count you gave has reads that cost more than its delta saves. So if it ran out, give the same counts again later.
+- It measures at most `candidates` bases for an item, no pair twice, and at most `candidates * (new items + counts + allowance)` pairs in all. With an allowance of 0, only new items are targets.
+- It fails, and changes nothing, with `:duplicate_name` for a new name that's repeated or already in the plan, `:duplicate_count` or `:unknown_name` for a count that's given twice or isn't for an old item, `:too_large`, or your `measure`'s failure.
+
+To keep the newest draft whole, give it reads, set the count of the one before back to 0, and allow a rewrite or two.
+
 ## Changing a store safely
 The old plan is wrong from the first repair on, and a store that starts again from it can strand an item. So to remove one, save first:
 
@@ -62,14 +86,22 @@ The old plan is wrong from the first repair on, and a store that starts again fr
 3. Delete the item, if it's still there.
 4. Save the plan without the note.
 
-**Whenever you start,** load the plan. If it has a note, do steps 2 to 4 again, from the first repair, before you change anything else. If a write fails, start again in the same way. Repeating those steps does no harm, and needs no measuring.
+An update has the same steps, with nothing to delete:
 
-Each write has to be all or nothing, and durable before the next begins. Keep each delta's base name with the delta, and read by those names, since `plan.chain` only matches the store once the repairs are made. Then every other item can be rebuilt within the depth limit, wherever you stop.
+1. Call `plan.update`. In one write, save the plan with a note of the `writes` and the content of the new items. If that's too large, first save the content somewhere apart from the items, and clear it away whenever you find no note.
+2. Make the writes in the order given. Take a new item's content from the note, and read an old one's from the store.
+3. Save the plan without the note.
 
-**To move to a new plan,** first store any new items whole, and do that again if you stop before the plan is saved. Then follow the same steps with nothing to delete, and take the entries that changed, in the order of `entries()`, as the repairs. Every item can be rebuilt throughout, though a chain may be up to twice the depth limit until you finish. demo/store.stet does all of this.
+If you stop before the note is saved, the store hasn't changed, so make the call again. Once it's saved, the note has all that you need.
+
+**Whenever you start,** load the plan. If it has a note, do all the steps after step 1 again, from the first repair or write, before you change anything else. If a write fails, start again in the same way. Repeating those steps does no harm, and needs no measuring.
+
+Each write has to be all or nothing, and durable before the next begins. Keep each delta's base name with the delta, and read by those names, since `plan.chain` only matches the store once the note is gone. Then every item, apart from one that's being removed, can be rebuilt within the depth limit, wherever you stop.
+
+**To move to a wholly new plan,** first store any new items whole, and do that again if you stop before the plan is saved. Then follow a removal's steps with nothing to delete, and take the entries that changed, in the order of `entries()`, as the repairs. Every item can be rebuilt throughout, though a chain may be up to twice the depth limit until you finish. demo/store.stet does all of this.
 
 ## What's proved
-- In every plan, whether it's new, loaded or has had items removed, each item leads back to a whole copy within the depth limit and without a cycle, and `chain` returns that route.
+- In every plan, whether it's new, loaded, updated or has had items removed, each item leads back to a whole copy within the depth limit and without a cycle, and `chain` returns that route.
 - Every delta is smaller than its item. One that `plan` or `remove` chooses has the size that `measure` returned for that pair, and one from `plan_measured` is among the measurements that you gave.
 - A new plan has exactly your items. Planning fails only if `measure` does, or for a repeated or unknown name, or sizes that add up to more than an Int holds.
 - `entries` lists just the plan's items, each once and after its base. `items` returns just those items too, with their sketches and reads.
@@ -77,13 +109,17 @@ Each write has to be all or nothing, and durable before the next begins. Keep ea
 - A call of `plan` or `remove` that succeeds has measured no more than `candidates` bases for an item, and no pair twice. `plan` measures just the pairs that `shortlist` returns.
 - A removal repairs only the removed item's direct dependents. It keeps every other item, changes how they're stored only as its repairs say, and reports exactly what it freed. If it fails, the plan is unchanged.
 - After each repair, if they're made in order, every item can be rebuilt within the depth limit.
+- An update adds just the new items, changes nothing about the old ones but the counts that you gave, changes how items are stored only as its writes say, and reports the exact change in size. It fails only for the reasons above, and then the items, their counts and how they're stored are unchanged.
+- After each of an update's writes, if they're made in order, every old item and every new one that has been written can be rebuilt within the depth limit.
+- An update writes each new item once, and no more old items than the allowance, each once and only to take another base or become whole.
 - The rows that a plan is saved as always load, and give the same options, items and ways of storing them.
 
 Where the proofs stop:
 - They're about calls that return, and don't rule out a panic.
-- The search isn't proved. Its answer is checked on every call, one link and one repair at a time, and the rules above on chains, deltas and repairs rest on those checks. So a bug in it would panic and not return a broken plan.
+- The searches aren't proved. Their answers are checked on every call, one link and one repair or write at a time, and the rules above on chains, deltas, repairs and writes rest on those checks. So a bug in one would panic and not return a broken plan.
 - They don't say that a plan is any good. One that stored everything whole would meet them.
-- `plan` and `remove` are proved for a `measure` that looks each pair up in a table, which may give any size or fail.
+- An update's limits on measuring, and that each of its deltas has the size that was measured, are checked on every call, against a ledger of `measure`'s answers. The ledger and the check of the deltas are proved. That every measurement goes through the ledger, with the right budget, is only tested.
+- `plan`, `remove` and `update` are proved for a `measure` that looks each pair up in a table, which may give any size or fail.
 - `measure` is called through a one-line helper. That it passes the pair and the answer on unchanged is proved for a `measure` with no effects, and only tested for others. So is the fact that no call goes around it.
 
 ## What's only tested
@@ -92,6 +128,9 @@ Where the proofs stop:
 - `items` keeps your order, and `entries` goes by depth and then by your order.
 - In a new plan, no item's reads cost more than its delta saves, and no change of one base to another measured one would lower the sum. After a removal, no such change to an orphan would.
 - An orphan may move to any of the removed item's ancestors, and the removed item's own base is measured.
+- After an update, no new item's reads cost more than its delta saves, and nor do a counted item's if any allowance is left. The sum is no higher than with an allowance of 0, and then only new items are measured as targets.
+- Updates and removals, in any order, give the same answers whether or not the plan is saved and loaded in between. A plan that was saved before there were updates can be updated.
+- A history that's taken in by updates stays near the size of a new plan, and an update of a large plan is quick.
 - Sketches find related items, your order breaks ties, and a popular item is offered as a base to those that are like it.
 - A family of 100,000 lookalikes is planned, saved and repaired without taking quadratic time. Nor does it take that long to plan from measurements that pair one item with 150,000 others.
 
@@ -101,3 +140,23 @@ The best plan is NP-hard to find, so this one is an approximation. On made-up hi
 On one core, sketching runs at about 1 GB a second. Planning a million items took 20 seconds, apart from measuring, and the benchmark needed 3 GB. Time also grows with the length of the chains, so a depth limit in the thousands is slower, and with no real limit it can be quadratic. So can measurements that are contrived to make each improvement wait for the one before. A removal takes time for the item's own ancestors and descendants, and not for the rest of the plan. To repeat that run:
 
     stet build bench/main.stet -o tmp/bench && tmp/bench 1000 1000 100 10
+
+### Updates
+These are the sizes of a history of 1,000 drafts of 100 blocks that was taken in by updates, as a multiple of the size of a new plan. At a depth limit of 10, a new plan takes 87,520 bytes, and one draft at a time takes 96,544.
+
+| How it was taken in | Allowance | Depth limit 2 | 10 | 50 |
+|-|-|-|-|-|
+| One draft at a time | 0 | 0.95 | 1.10 | 1.03 |
+| | 2 | 0.80 | 1.08 | 1.03 |
+| 50 at a time | 0 | 0.79 | 1.08 | 1.03 |
+| One at a time, in random order | 0 | 0.94 | 1.15 | 1.60 |
+| | 2 | 0.74 | 1.02 | 1.10 |
+| One at a time, with 100 reads until the next arrives | 0 | 12.66 | 36.02 | 51.07 |
+| | 1 | 1.07 | 1.32 | 1.08 |
+| | 2 | 1.47 | 1.51 | 1.07 |
+
+    stet build bench/growth.stet -o tmp/growth && tmp/growth 1000 100 10
+
+**Planning afresh** wins back only about a tenth from a history that arrived in order, and measures and may rewrite every item. It pays when many items were popular as they arrived and there was no allowance to rewrite them later, or when they arrived out of order under a high depth limit. It also pays if the newest draft is always popular and the edits are tiny: with drafts of 2,000 blocks, that took 3.5 times the size of a new plan with an allowance of 1, and 2.3 times with 2. To find out, plan `plan.items()` again and compare `stored_size()` before you move anything.
+
+The first update after planning or loading builds an index of the sketches, which took 0.6 seconds for 100,000 items and stays in memory, at over 1 KB an item. After that, an update takes time for the items involved and their relatives. Adding one draft to those 100,000 took about half a millisecond. A batch costs several times what `plan` does: 300,000 items took 53 seconds, against 10.
