@@ -54,8 +54,8 @@
   own base is always measured, unless `candidates` is 0.
 - A removal may free a negative number of bytes, and may make the chains of an orphan and its
   descendants longer, within the depth limit.
-- An update may also measure an item against the ancestors of its closest match, and a whole copy
-  against a new or counted item that depends on it, whatever their sketches say.
+- An update may also measure an item against the ancestors of its closest match, and that match's
+  whole copy against the item, whatever their sketches say.
 - An update may pass over the smallest difference, or store an item whole, to leave depth for later
   items. For the same reason, an old whole copy prefers an old base to a new one that has reads,
   unless that takes a quarter of its size more.
