@@ -1,24 +1,25 @@
 # Notes
 
 ## Open questions
-- May an update spend its allowance on items that have nothing to do with the call? Here it only
-  looks near the new items and those whose counts were given, since its time mustn't go with the
-  whole plan. So an allowance alone does nothing.
+- What should become of the items that are stored as differences from one that's replaced? Those
+  differences only fit the old content, so here each such item gets a write too, before the replaced
+  one, just as in a removal. So replacing a much-used base isn't cheap. None of them moves back onto
+  the new content, which would take a second write that only saves space.
 
 ## Rules that always hold
 1. In a plan, every item leads back to a whole copy, within the depth limit and without a cycle.
 2. An item is stored as a difference only if I measured that pair, and the difference is smaller
    than the whole item.
 3. The totals that I'm told are exact.
-4. Removing an item never strands another, even if I stop partway through the repairs, and then
-   carry on as README.md says.
+4. Removing or replacing an item never strands another, even if I stop partway through the repairs,
+   and then carry on as README.md says. No difference is left on content that it wasn't made from.
 5. I'm only asked to measure a few likely pairs for each item, and no pair twice in one call.
 6. A popular item is near a whole copy: in a new plan, no item's reads cost more than its
    difference saves.
-7. A removal or an update that fails changes nothing.
-8. After each of an update's writes, every item in my store can be rebuilt within the depth limit,
-   even if I stop there, and then carry on as README.md says. Only a move to a wholly new plan may
-   go over the limit, and then by no more than the limit again.
+7. A removal, an update or a replacement that fails changes nothing.
+8. After each write of an update or a replacement, every item in my store can be rebuilt within the
+   depth limit, even if I stop there, and then carry on as README.md says. Only a move to a wholly
+   new plan may go over the limit, and then by no more than the limit again.
 9. An update never rewrites more old items than I allowed, and its writes are all that changes in
    how items are stored. A new item has one write. An old one has one only if its base changes or
    it becomes whole.
@@ -27,13 +28,20 @@
 11. After an update, no new item's reads cost more than its difference saves. If any allowance is
     left over, nor do those of an item whose count I gave.
 12. An allowance never gives a higher sum of stored size and priced reads than an allowance of 0.
+13. Wherever I stop during a replacement, my store has the item, with either its old content or its
+    new. Once I've carried on, it has the new.
+14. A replaced item keeps its place in my order, and has one write, even if its base and size come
+    out the same. Its reads cost no more than its difference saves. Nothing is rewritten just to
+    save space.
+15. A replacement fails only for a name that isn't in the plan, sizes whose total would be too
+    large, or a failed measurement.
 
 ## Other rules
 - I set the price of a shorter chain, in bytes for each difference that a read has to apply, and
   say how often each item is read.
-- A removal rewrites only the items that were stored as differences from the removed one, though a
-  new plan might be smaller. So a popular item further down may end up so deep that its reads cost
-  more than its difference saves.
+- A removal or a replacement repairs only the items that were stored as differences from that one
+  (its orphans), though a new plan might be smaller. So a popular item further down may end up so
+  deep that its reads cost more than its difference saves.
 - The search runs until no move helps, with no cap on its rounds, though that takes quadratic time
   on contrived measurements.
 - Loading a plan only checks the rules, and doesn't detect damage, so a flipped bit can give
@@ -62,3 +70,9 @@
 - An update never makes an item's chain longer if its reads would then cost more than its
   difference saves.
 - An update refuses a count for one of its own new items, as an unknown name.
+- An update only looks near its new items and those whose counts were given. So an allowance with no
+  new items and no counts does nothing.
+- A replacement's orphans get just the repairs that a removal would give them. The item's base is
+  then chosen as for an update's new item, and may be a former orphan. Its old base has no special
+  claim, and among items that look the same, those nearest to it in my order are measured.
+- A replacement always counts as new content, even if its size and sketch are the same as before.
