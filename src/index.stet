@@ -45,18 +45,30 @@ fn Index.add_name(edit self, name: Str) -> u32 {
 }
 
 // Adds an item that follows all the others.
-pub fn Index.add(edit self, item: Item) {
-  number = @add_name(item.name)
-  for bin, edit keys in @bins {
-    value = item.sketch.bin(bin)
-    if value != empty_bin { _ = keys.add(key(value, number)) }
-  }
-}
+pub fn Index.add(edit self, item: Item) { @add_keys(item.sketch, @add_name(item.name)) }
 
 pub fn Index.remove(edit self, item: Item) {
   number = @numbers.swap_remove(item.name) else panic("{item.name} was added")
   _ = @names.remove(number)
-  for bin, edit keys in @bins { _ = keys.remove(key(item.sketch.bin(bin), number)) }
+  @remove_keys(item.sketch, number)
+}
+
+// Files an item under a new sketch. It keeps its place in the order.
+pub fn Index.replace(edit self, item: Item, new_sketch: Sketch) {
+  number = @numbers.get(item.name) else panic("{item.name} was added")
+  @remove_keys(item.sketch, number)
+  @add_keys(new_sketch, number)
+}
+
+fn Index.add_keys(edit self, sketch: Sketch, number: u32) {
+  for bin, edit keys in @bins {
+    value = sketch.bin(bin)
+    if value != empty_bin { _ = keys.add(key(value, number)) }
+  }
+}
+
+fn Index.remove_keys(edit self, sketch: Sketch, number: u32) {
+  for bin, edit keys in @bins { _ = keys.remove(key(sketch.bin(bin), number)) }
 }
 
 // The name of the item that's last in the caller's order.

@@ -23,11 +23,26 @@ test "among items that look the same, the nearest in order are found" {
   expect index.last() == "8"
 }
 
+test "a replaced item is found by its new sketch alone, and keeps its place" {
+  items = [item("a", "x"), item("b", "y"), item("c", "x")]
+  var index = index_of(items)
+  index.replace(items[1], Sketch.of("x"))
+  expect index.related(item("new", "x"), 8) == ["a", "b", "c"]
+  expect index.related(item("new", "y"), 8).is_empty()
+}
+
 test "an index that's kept up to date answers as a new one does" (seed: Int) {
   var rng = random.new(seed), index = index_of([]), items = List<Item>()
   for number in 0..20 {
     items.push(item("{number}", "{rng.below(3)} fish, {rng.below(3)} fish"))
     index.add(items[items.size - 1])
+    if rng.chance(0.4) {
+      edit replaced = items[rng.below(items.size)]
+      sketch = Sketch.of("{rng.below(3)} fish".repeat(rng.below(3)))
+      index.replace(replaced, sketch)
+      replaced.sketch = sketch
+    }
+
     if rng.chance(0.4) { index.remove(items.remove(rng.below(items.size))) }
   }
 
