@@ -214,6 +214,16 @@ pub fn Forest.remove(edit self, name: Str, repairs: [Repair]) {
   _ = @remove_leaf(name)
 }
 
+// Makes the writes in order, just as a store will. The last is the item's own, and gives it its new
+// content. It panics if the item still has a dependent by then, whose delta would no longer fit.
+pub fn Forest.replace(edit self, item: Item, writes: [Repair]) {
+  require writes.last() is some(own) and own.name == item.name
+
+  position = @nodes[item.name].position
+  @remove(item.name, writes[..writes.size - 1])
+  @add_leaf(item, position, writes[writes.size - 1].storage)
+}
+
 pub fn Forest.set_reads(edit self, counts: [ReadCount]) {
   claim @max_depth == old @max_depth and @stored_size == old @stored_size
   claim every name: Text { @storage(name) == (old self).storage(name) }

@@ -32,3 +32,14 @@ test "a leaf is allowed up to each limit, and no further" {
   expect not forest.can_add(item("d"), delta_from("missing"))
   expect not forest.can_add(item("b"), :whole)
 }
+
+test "a replaced item keeps its position, and may be a delta from a former dependent" {
+  var forest = line_of_three(2)
+  forest.replace(item("b", 60), [
+    Repair { name: "c", storage: delta_from("a", 20) },
+    Repair { name: "b", storage: delta_from("c", 5) },
+  ])
+
+  expect forest.chain("b") == ["a", "c", "b"] and forest.nodes["b"].position == 1
+  expect forest.whole_size == 260 and forest.stored_size == 125
+}
