@@ -9,6 +9,7 @@ import ./src/options as settings
 import ./src/planning
 import ./src/proposal
 import ./src/removal
+import ./src/replacing
 import ./src/sketch
 import ./src/updating
 
@@ -32,12 +33,12 @@ pub data Entry { name: Text, storage: Storage, depth: Size }
 // `freed` is the fall in the stored size. It's negative if the repairs take more than the item did.
 pub data Removal { repairs: List<Repair>, freed: Int }
 
-// What a store has to do to follow an update: save the plan along with the writes and the new
-// items' content, and make the writes in order. README.md says how to carry on after a stop.
+// What a store has to do to follow an update or a replacement: save the plan along with the writes
+// and the new content, and make the writes in order. README.md says how to carry on after a stop.
 // `change` is the rise in the stored size, and is negative if that fell.
 pub data Update { writes: List<Write>, change: Int }
 
-// The first update builds the index, so a plan that's never updated doesn't pay for one.
+// The first update or replacement builds the index, so a plan that has neither doesn't pay for one.
 pub type Plan { forest: Forest, pub readonly options: Options, index: Index? = none }
   claim @forest.max_depth == @options.max_depth
 
@@ -207,13 +208,30 @@ pub fn Plan.update<E>(
   if @index is none { @index = Index.of(@forest) }
   edit lookup = @index else panic("it was just built")
   first_position = if lookup.last() is some(last) { @forest.nodes[last].position + 1 } else { 0 }
-  request = proposal.Request { items, first_position, counts, allowance }
+  request = proposal.Request { items, first_position, counts, allowance, repairs: [] }
   writes = updating.find_writes(@forest, lookup, @options, request, measure)
 
   size_before = @forest.stored_size
   for item in items { lookup.add(item) }
   @forest.update(items, first_position, writes)
   @forest.set_reads(counts)
+  Update { writes, change: @forest.stored_size - size_before }
+}
+
+// Gives an item new content, under the same name and in the same place in the order. `measure` is
+// as for `plan`, and there the item's name means its new content. The last write is the item's own.
+// Those before it are for the items that were deltas from its old content, as in a removal. If the
+// call fails, the plan is as it was.
+pub fn Plan.replace<E>(edit self, item: Item, measure: fn(Str, Str) -> Size fails E) -> Update
+    fails E | Problem {
+  replacing.check(@forest, item)
+  if @index is none { @index = Index.of(@forest) }
+  edit lookup = @index else panic("it was just built")
+  writes = replacing.find_writes(@forest, lookup, @options, item, measure)
+
+  size_before = @forest.stored_size
+  lookup.replace(@forest.nodes[item.name].item, item.sketch)
+  @forest.replace(item, writes)
   Update { writes, change: @forest.stored_size - size_before }
 }
 

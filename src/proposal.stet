@@ -1,4 +1,5 @@
-// Chooses which pairs an update measures, and proposes its writes. `updating` checks both.
+// Chooses which pairs an update measures, and proposes its writes. `updating` checks both, or
+// `replacing` does if the one new item is taking an old one's place.
 import ./forest { Forest, Item, ReadCount, Repair }
 import ./index { Index }
 import ./options { Options }
@@ -7,7 +8,14 @@ import ./search { Choice }
 
 // An update that has passed `updating.check`. The new items take the positions from
 // `first_position` on.
-pub data Request { items: [Item], first_position: Size, counts: [ReadCount], allowance: Size }
+pub data Request {
+  items: [Item],
+  first_position: Size,
+  counts: [ReadCount],
+  allowance: Size,
+  // For a replacement, the repairs that will have moved all of the item's dependents off it.
+  repairs: [Repair],
+}
 
 // A member that might be a good base for another.
 type Offer { base: Size, target: Size }
@@ -20,6 +28,7 @@ pub fn propose_writes<E>(
   measure: fn(Str, Str) -> Size fails E,
 ) -> List<Repair> fails E {
   var revision = Revision.new(forest, request.items, request.first_position, options)
+  for repair in request.repairs { revision.assume(repair) }
   if options.max_depth == 0 { return revision.finish() }
 
   // Each item is placed much as it would be in a call of its own, after the ones before it.

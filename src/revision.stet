@@ -91,6 +91,19 @@ fn Revision.load_dependents(edit self, at: Size) {
   for name in @forest.dependents_of(@members[at].item.name) { _ = @load(name) }
 }
 
+// Takes a repair as already made, though the forest doesn't have it yet. It isn't one of the
+// writes.
+pub fn Revision.assume(edit self, repair: Repair) {
+  choice: Choice? = match repair.storage {
+    :whole => none
+    :delta(delta) => Choice { base: @load(delta.base), size: delta.size }
+  }
+
+  at = @load(repair.name)
+  _ = @link(Step { member: at, choice })
+  @members[at].choices = if choice is some(only) { [only] } else { [] }
+}
+
 pub fn Revision.set_reads(edit self, at: Size, reads: Size) {
   @members[at].weight = weight_for(reads, @options)
 }

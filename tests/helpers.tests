@@ -1,5 +1,5 @@
 import bytes
-import deltabase { Delta, Item, Measurement, Options, Plan, Sketch, Storage }
+import deltabase { Delta, Item, Measurement, Options, Plan, Sketch, Storage, Write }
 import random
 
 // An item with no content, for tests that supply their own measurements.
@@ -14,6 +14,29 @@ pub fn lookalike(name: Str, size: Size = 1_000, reads: Size = 0) -> Item {
 }
 
 pub fn delta_from(base: Str, size: Size) -> Storage { :delta(Delta { base, size }) }
+
+// Each of the named items is a delta of 50 bytes from the one before it.
+pub fn line_of(names: [Str], options: Options = Options {}) -> Plan {
+  links = List.filled_by(names.size - 1, at => {
+    Measurement { base: names[at], target: names[at + 1], size: 50 }
+  })
+
+  plan = deltabase.plan_measured(names.map(name => lookalike(name)), links, options)
+  expect plan.get(names[names.size - 1])?.depth == names.size - 1
+  plan
+}
+
+pub fn whole(name: Str) -> Write { Write { name, storage: :whole } }
+
+pub fn delta(name: Str, size: Size, base: Str) -> Write {
+  Write { name, storage: delta_from(base, size) }
+}
+
+// Looks a pair up in a list such as "ab50 ba60". One that isn't listed measures 1,000.
+pub fn listed(sizes: Str, base: Str, target: Str) -> Size {
+  found = sizes.words().filter_map(word => word.strip_prefix("{base}{target}")?.to_int())
+  Size(found.first() else 1_000)
+}
 
 // Follows the links back to a whole copy, as a store would. Returns none if an item is missing, or
 // if that takes more than max_depth steps, as a cycle does.

@@ -1,31 +1,8 @@
 import bytes
-import deltabase { Item, Measurement, Options, Plan, Problem, ReadCount, Update, Write }
-import ./helpers { Corpus, blank, delta_from, lookalike, reloaded }
+import deltabase { Item, Measurement, Options, Problem, ReadCount, Update, Write }
+import ./helpers { Corpus, blank, delta, line_of, listed, lookalike, reloaded, whole }
 
 data Offline {}
-
-// Each of the named items is a delta of 50 bytes from the one before it.
-fn line_of(names: [Str], options: Options = Options {}) -> Plan {
-  links = List.filled_by(names.size - 1, at => {
-    Measurement { base: names[at], target: names[at + 1], size: 50 }
-  })
-
-  plan = deltabase.plan_measured(names.map(name => lookalike(name)), links, options)
-  expect plan.get(names[names.size - 1])?.depth == names.size - 1
-  plan
-}
-
-fn whole(name: Str) -> Write { Write { name, storage: :whole } }
-
-fn delta(name: Str, size: Size, base: Str) -> Write {
-  Write { name, storage: delta_from(base, size) }
-}
-
-// Looks a pair up in a list such as "ab50 ba60". One that isn't listed measures 1,000.
-fn listed(sizes: Str, base: Str, target: Str) -> Size {
-  found = sizes.words().filter_map(word => word.strip_prefix("{base}{target}")?.to_int())
-  Size(found.first() else 1_000)
-}
 
 fn count(name: Str, reads: Size) -> ReadCount { ReadCount { name, reads } }
 

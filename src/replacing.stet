@@ -1,0 +1,55 @@
+// Works out the writes that give an item new content. Its dependents' deltas only fit the old
+// content, so they're repaired first, just as for a removal. The item is then placed as an update's
+// new item is.
+import ./forest { Forest, Item, Repair }
+import ./index { Index }
+import ./ledger { Ledger }
+import ./options { Options }
+import ./planning { Problem }
+import ./proposal { Request }
+import ./removal
+
+// Refuses a replacement that can't be made, before the caller spends time on measuring it.
+pub fn check(forest: Forest, item: Item) fails Problem {
+  node = forest.nodes.get(item.name) else fail :unknown_name(item.name)
+  if (forest.whole_size - node.item.size).checked_add(item.size) is none { fail :too_large }
+}
+
+// Returns a repair for each of the item's dependents, and then the item's own write.
+pub fn find_writes<E>(
+  forest: Forest,
+  index: Index,
+  options: Options,
+  item: Item,
+  measure: fn(Str, Str) -> Size fails E,
+) -> List<Repair> fails E {
+  repairs = removal.find_repairs(forest, item.name, options, measure)
+  repairs + [place(forest, index, options, item, repairs, measure)]
+}
+
+// The search isn't proved, so all that it asks and answers is checked here.
+fn place<E>(
+  forest: Forest,
+  index: Index,
+  options: Options,
+  item: Item,
+  repairs: [Repair],
+  measure: fn(Str, Str) -> Size fails E,
+) -> Repair fails E {
+  first_position = forest.nodes[item.name].position
+  request = Request { items: [item], first_position, counts: [], allowance: 0, repairs }
+  var measured = Ledger.new(options.candidates, 1)
+  writes = proposal.propose_writes(forest, index, options, request, (base, target) => {
+    if target != item.name { panic("only the replaced item is a target") }
+    measured.ask(base, target, measure)
+  })
+
+  [write] = writes else panic("there's one write")
+  if write.name != item.name { panic("only the replaced item is written") }
+  if write.storage is :delta(delta)
+      and measured.answers.get((delta.base, item.name)) != delta.size {
+    panic("its delta was measured")
+  }
+
+  write
+}
