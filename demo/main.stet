@@ -1,4 +1,5 @@
-// Stores twelve drafts of a novel under a plan, removes one, takes in a new one, and rebuilds them.
+// Stores twelve drafts of a novel under a plan, removes one, adds one and replaces one, and
+// rebuilds them all after each change.
 import deltabase { Item, Options, Sketch }
 import ./lines
 import ./store { Drive, MemoryDrive, NewText, Store }
@@ -61,6 +62,16 @@ fn main() {
     Console.print(
       "\nTaking in draft-13 changes the size by {update.change} bytes, in these writes:"
     )
+    for write in update.writes { Console.print("{write.name.pad_end(8)}  {write.storage}") }
+  }
+
+  rebuild_all(edit drive, drafts)
+
+  drafts["draft-6"] = drafts["draft-6"].replace("told nobody", "told the cook")
+  with Drive = edit drive {
+    var novel = Store.open()
+    update = novel.replace(NewText { name: "draft-6", text: drafts["draft-6"] })
+    Console.print("\nReplacing draft-6 changes the size by {update.change} bytes, in these writes:")
     for write in update.writes { Console.print("{write.name.pad_end(8)}  {write.storage}") }
   }
 

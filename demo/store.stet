@@ -23,13 +23,18 @@ data Catalog {
   plan: Plan,
   repairs: List<Repair> = [],
   doomed: Text? = none,
-  // An update's new texts. Until they've been written, they can't be read from the files.
+  // The new texts of an update or a replacement. Until they've been written, they can't be read
+  // from the files.
   incoming: Map<Text, Text> = Map(),
 }
 
 Catalog is Bytes
 
 pub data NewText { name: Text, text: Text, reads: Size = 0 }
+
+fn NewText.item(self) -> Item {
+  Item { name: @name, size: @text.size, sketch: Sketch.of(@text), reads: @reads }
+}
 
 pub type Store { pub readonly plan: Plan }
 
@@ -59,13 +64,19 @@ pub fn Store.update(
   counts: [ReadCount] = [],
   allowance: Size = 0,
 ) -> deltabase.Update {
-  items = texts.map(new => {
-    Item { name: new.name, size: new.text.size, sketch: Sketch.of(new.text), reads: new.reads }
-  })
-
+  items = texts.map(new => new.item())
   incoming = Map.of(texts, new => (new.name, new.text))
   update =
     @plan.update(items, counts, (base, target) => delta_size(incoming, base, target), allowance)
+  carry_out(Catalog { plan: @plan, repairs: update.writes, incoming })
+  update
+}
+
+// Gives a name that's already in the store a new text. Only that name stands for the new one, so
+// its dependents are still read through the old file.
+pub fn Store.replace(edit self, new: NewText) -> deltabase.Update {
+  incoming: Map<Text, Text> = Map.of_pairs([(new.name, new.text)])
+  update = @plan.replace(new.item(), (base, target) => delta_size(incoming, base, target))
   carry_out(Catalog { plan: @plan, repairs: update.writes, incoming })
   update
 }

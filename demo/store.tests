@@ -207,3 +207,37 @@ test "a store carries on from every point where an update could stop, within the
     expect_readable(drive, texts, options.max_depth)
   }
 }
+
+test "a store has an item's old text or its new wherever a replacement stops, and carries on" (
+  seed: Int,
+  depth: u8,
+  candidates: u8,
+) {
+  var rng = random.new(seed)
+  all = family(14, edit rng).entry_list()
+  var texts = Map.of(all[..7], entry => (entry.key, entry.value))
+  options = Options { max_depth: depth % 4, candidates: candidates % 6, step_cost: 10 }
+  items = texts.map((name, text) => item_of(name, text))
+  plan = deltabase.plan(items, (base, target) => delta_size(texts, base, target), options)
+
+  var drive = created(plan, texts)
+  for entry in all[7..] {
+    new = NewText { name: "{rng.below(7)}", text: entry.value, reads: rng.below(2) * rng.below(30) }
+    var recorder = recording(drive)
+    with Drive = edit recorder {
+      var store = Store.open()
+      _ = store.replace(new)
+    }
+
+    stops = recorder.stops
+    expect_carries_on(stops[1..], texts.filter((name, _) => name != new.name), options.max_depth)
+    for stop in stops {
+      found = rebuilt(stop, new.name, options.max_depth)
+      expect found == texts[new.name] or found == new.text
+    }
+
+    texts[new.name] = new.text
+    drive = stops[stops.size - 1]
+    expect_readable(drive, texts, options.max_depth)
+  }
+}
