@@ -224,6 +224,54 @@ pub fn Plan.update<E>(
 // call fails, the plan is as it was.
 pub fn Plan.replace<E>(edit self, item: Item, measure: fn(Str, Str) -> Size fails E) -> Update
     fails E | Problem {
+  claim if fails { identical(@forest, old @forest) }
+  claim @options == old @options
+  claim if succeeds { result.change == @stored_size() - (old self).stored_size() }
+
+  // The item has its new size, sketch and reads, and every other item is as it was.
+  claim if succeeds { @forest.item(item.name) == item }
+  claim every other: Text {
+    other == item.name or @forest.item(other) == (old @forest).item(other)
+  }
+
+  // The writes are all that changes in how items are stored.
+  claim if succeeds {
+    every name: Text {
+      @get(name)?.storage
+        == forest.storage_after(result.writes, name, (old self).get(name)?.storage)
+    }
+  }
+
+  // The item has one write, which is the last. The rest repair its direct dependents, with deltas
+  // that were measured.
+  claim if succeeds { result.writes.last()?.name == item.name }
+  claim if succeeds {
+    every repair in result.repairs() {
+      repair.name != item.name and (old @forest).is_based_on(repair.name, item.name)
+    }
+  }
+
+  claim if succeeds {
+    every repair in result.repairs() {
+      if repair.storage is :delta(delta) {
+        planning.was_answered(delta.base, repair.name, delta.size)
+      }
+    }
+  }
+
+  // By the time that the old content is overwritten, no delta in the store needs it.
+  claim if succeeds {
+    every name: Text {
+      stored = forest.storage_after(result.repairs(), name, (old self).get(name)?.storage)
+      if stored is some(:delta(delta)) { delta.base != item.name }
+    }
+  }
+
+  // A store may stop after any of the writes, and still rebuild every item within the depth limit.
+  claim if succeeds {
+    every stop in 0..=result.writes.size { (old @forest).is_readable_after(result.writes[..stop]) }
+  }
+
   replacing.check(@forest, item)
   if @index is none { @index = Index.of(@forest) }
   edit lookup = @index else panic("it was just built")
@@ -306,6 +354,9 @@ pub fn Plan.savings(self) -> Int {
 
   @forest.whole_size - @forest.stored_size
 }
+
+// A replacement's writes, apart from the item's own.
+spec fn Update.repairs(self) -> [Write] { @writes[..max(0, @writes.size - 1)] }
 
 spec fn Plan.size_of(self, name: Text) -> Int { @forest.item(name)?.size else 0 }
 

@@ -62,6 +62,20 @@ pub fn update_any(
   )
 }
 
+pub fn replace_with_any_answers(edit plan: Plan, item: Item, answers: Answers) {
+  _ = plan.replace(item, (base, target) => look_up(answers, base, target))
+}
+
+// If measuring doesn't fail, a replacement is only refused for an unknown name, or for sizes that
+// overflow.
+pub fn replace_any(edit plan: Plan, item: Item, answers: Answers, other_size: Size) {
+  claim succeeds == (old plan).items().any(was => {
+    was.name == item.name and (old plan).whole_size() - was.size + item.size <= Int.max_value()
+  })
+
+  _ = plan.replace(item, (base, target) => answers.get((base, target)) else other_size)
+}
+
 // Whatever is removed, in whatever order, an item that wasn't removed can still be rebuilt.
 pub fn remove_others(edit plan: Plan, doomed: [Text], answers: Answers, kept: Str) -> List<Text>? {
   claim if (old plan).get(kept) is not none and not doomed.has(kept) {

@@ -218,10 +218,20 @@ pub fn Forest.remove(edit self, name: Str, repairs: [Repair]) {
 // content. It panics if the item still has a dependent by then, whose delta would no longer fit.
 pub fn Forest.replace(edit self, item: Item, writes: [Repair]) {
   require writes.last() is some(own) and own.name == item.name
+  claim @max_depth == old @max_depth and @item(item.name) == item
+  claim every other: Text { other == item.name or @item(other) == (old self).item(other) }
+  claim every name: Text {
+    @storage(name) == storage_after(writes, name, (old self).storage(name))
+  }
 
+  claim every name: Text { not @is_based_on(name, item.name) }
+  claim every stop in 0..=writes.size { (old self).is_readable_after(writes[..stop]) }
+
+  spec before = self
   position = @nodes[item.name].position
   @remove(item.name, writes[..writes.size - 1])
   @add_leaf(item, position, writes[writes.size - 1].storage)
+  proof stays_readable(before, self, writes)
 }
 
 pub fn Forest.set_reads(edit self, counts: [ReadCount]) {

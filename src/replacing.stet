@@ -11,6 +11,10 @@ import ./removal
 
 // Refuses a replacement that can't be made, before the caller spends time on measuring it.
 pub fn check(forest: Forest, item: Item) fails Problem {
+  claim succeeds
+    == (forest.item(item.name) is some(was)
+      and forest.whole_size - was.size + item.size <= Int.max_value())
+
   node = forest.nodes.get(item.name) else fail :unknown_name(item.name)
   if (forest.whole_size - node.item.size).checked_add(item.size) is none { fail :too_large }
 }
@@ -23,6 +27,19 @@ pub fn find_writes<E>(
   item: Item,
   measure: fn(Str, Str) -> Size fails E,
 ) -> List<Repair> fails E {
+  claim if succeeds { result.last()?.name == item.name }
+  claim if succeeds {
+    every repair in result[..result.size - 1] { forest.is_based_on(repair.name, item.name) }
+  }
+
+  claim if succeeds {
+    every repair in result[..result.size - 1] {
+      if repair.storage is :delta(delta) {
+        planning.was_answered(delta.base, repair.name, delta.size)
+      }
+    }
+  }
+
   repairs = removal.find_repairs(forest, item.name, options, measure)
   repairs + [place(forest, index, options, item, repairs, measure)]
 }
@@ -36,6 +53,8 @@ fn place<E>(
   repairs: [Repair],
   measure: fn(Str, Str) -> Size fails E,
 ) -> Repair fails E {
+  claim if succeeds { result.name == item.name }
+
   first_position = forest.nodes[item.name].position
   request = Request { items: [item], first_position, counts: [], allowance: 0, repairs }
   var measured = Ledger.new(options.candidates, 1)
