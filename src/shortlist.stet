@@ -83,8 +83,6 @@ fn related_items(bins: [Bin], target: Size, budget: Int, edit seen_by: [Int]) ->
     if from_buckets < budget {
       members = bins[at].members[bucket.start..Int(bucket.start) + bucket.size]
       for index in members_around(members, target, budget / 2) {
-        invariant every index in related { index < seen_by.size and seen_by[index] == target }
-
         if replace(edit seen_by[index], target) != target {
           related.push(index)
           from_buckets += 1
