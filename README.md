@@ -43,7 +43,7 @@ fn main() {
 }
 ```
 
-demo/main.stet goes further: it stores real deltas, safely removes a draft and takes in another, and rebuilds them all. Run it with `stet run demo/main.stet`.
+demo/main.stet goes further: it stores real deltas, safely removes, takes in and replaces drafts, and rebuilds them all. Run it with `stet run demo/main.stet`.
 
 ## Calls
 | Call | What it does |
@@ -56,6 +56,7 @@ demo/main.stet goes further: it stores real deltas, safely removes a draft and t
 | `plan.whole_size()`, `plan.stored_size()`, `plan.savings()` | The totals, in bytes. |
 | `plan.remove(name, measure)` | Takes an item out, and returns the `repairs` and the bytes `freed`. |
 | `plan.update(items, counts, measure, allowance)` | Takes in new items and new read counts, and returns the `writes` and the `change` in stored size. |
+| `plan.replace(item, measure)` | Gives an item new content under its name, and returns the `writes` and the `change` in stored size. |
 | `plan.items()` | Returns the items, with their latest counts. Pass them to `plan` to plan afresh. |
 | `bytes.encode(plan)`, `bytes.try_decode<Plan>(data)` | Saves and loads a plan, with its sketches. Damaged bytes may load as another plan, so keep a checksum if your storage doesn't. |
 
@@ -78,6 +79,14 @@ Give a popular item a count of `reads`, which is 0 by default. The planner looks
 
 To keep the newest draft whole, give it reads, set the count of the one before back to 0, and allow a rewrite or two.
 
+## Replacing an item
+`plan.replace` takes an item whose name is already in the plan, with its new size, sketch and reads. In `measure`, that name means the new content. Every other item is still in your store as it was, so rebuild those from the store alone, even if their chains go through the old content.
+
+- The item keeps its place in your order, and is found by its new sketch from then on. It has one write, which is the last, even if its base and size come out the same. It's stored as an update's new item is.
+- **Each item that was a delta from it has a write too,** since that delta only fits the old content. These come first, and are the repairs that a removal would make, so none is a delta from the replaced item. Replacing a much-used base therefore costs about as much as removing it. Nothing else is rewritten.
+- It measures at most `candidates` bases for each item that it writes, and no pair twice.
+- It fails, and changes nothing, with `:unknown_name`, `:too_large` or your `measure`'s failure.
+
 ## Changing a store safely
 The old plan is wrong from the first repair on, and a store that starts again from it can strand an item. So to remove one, save first:
 
@@ -92,6 +101,14 @@ An update has the same steps, with nothing to delete:
 2. Make the writes in the order given. Take a new item's content from the note, and read an old one's from the store.
 3. Save the plan without the note.
 
+So does a replacement:
+
+1. Call `plan.replace`. In one write, save the plan with a note of the `writes` and the new content, or keep that content apart as for an update. Don't overwrite the item yet.
+2. Make the writes in the order given. Take the replaced item's content from the note, and read any other's from the store. The last write puts the new content over the old, so there's nothing to delete.
+3. Save the plan without the note.
+
+The item has its old content until that last write, and its new content from then on.
+
 If you stop before the note is saved, the store hasn't changed, so make the call again. Once it's saved, the note has all that you need.
 
 **Whenever you start,** load the plan. If it has a note, do all the steps after step 1 again, from the first repair or write, before you change anything else. If a write fails, start again in the same way. Repeating those steps does no harm, and needs no measuring.
@@ -101,7 +118,7 @@ Each write has to be all or nothing, and durable before the next begins. Keep ea
 **To move to a wholly new plan,** first store any new items whole, and do that again if you stop before the plan is saved. Then follow a removal's steps with nothing to delete, and take the entries that changed, in the order of `entries()`, as the repairs. Every item can be rebuilt throughout, though a chain may be up to twice the depth limit until you finish. demo/store.stet does all of this.
 
 ## What's proved
-- In every plan, whether it's new, loaded, updated or has had items removed, each item leads back to a whole copy within the depth limit and without a cycle, and `chain` returns that route.
+- In every plan, whether it's new, loaded, updated or has had items removed or replaced, each item leads back to a whole copy within the depth limit and without a cycle, and `chain` returns that route.
 - Every delta is smaller than its item. One that `plan` or `remove` chooses has the size that `measure` returned for that pair, and one from `plan_measured` is among the measurements that you gave.
 - A new plan has exactly your items. Planning fails only if `measure` does, or for a repeated or unknown name, or sizes that add up to more than an Int holds.
 - `entries` lists just the plan's items, each once and after its base. `items` returns just those items too, with their sketches and reads.
@@ -112,25 +129,28 @@ Each write has to be all or nothing, and durable before the next begins. Keep ea
 - An update adds just the new items, changes nothing about the old ones but the counts that you gave, changes how items are stored only as its writes say, and reports the exact change in size. It fails only for the reasons above, and then the items, their counts and how they're stored are unchanged.
 - After each of an update's writes, if they're made in order, every old item and every new one that has been written can be rebuilt within the depth limit.
 - An update writes each new item once, and no more old items than the allowance, each once and only to take another base or become whole.
+- A replacement gives the item its new size, sketch and reads, keeps every other item, changes how items are stored only as its writes say, and reports the exact change in size. It fails only for the reasons above, and then the items and how they're stored are unchanged.
+- A replaced item has one write, which is the last. The others are only for its direct dependents, and their deltas have the sizes that `measure` returned. By the last write, no delta in the store is from the old content. After each write, every item, including the replaced one, can be rebuilt within the depth limit.
 - The rows that a plan is saved as always load, and give the same options, items and ways of storing them.
 
 Where the proofs stop:
 - They're about calls that return, and don't rule out a panic.
 - The searches aren't proved. Their answers are checked on every call, one link and one repair or write at a time, and the rules above on chains, deltas, repairs and writes rest on those checks. So a bug in one would panic and not return a broken plan.
 - They don't say that a plan is any good. One that stored everything whole would meet them.
-- An update's limits on measuring, and that each of its deltas has the size that was measured, are checked on every call, against a ledger of `measure`'s answers. The ledger and the check of the deltas are proved. That every measurement goes through the ledger, with the right budget, is only tested.
-- `plan`, `remove` and `update` are proved for a `measure` that looks each pair up in a table, which may give any size or fail.
+- An update's limits on measuring, and that each of its deltas has the size that was measured, are checked on every call, against a ledger of `measure`'s answers. The ledger and the check of the deltas are proved. That every measurement goes through the ledger, with the right budget, is only tested. The same goes for a replaced item's own measuring and delta, except that the check of that delta isn't proved.
+- `plan`, `remove`, `update` and `replace` are proved for a `measure` that looks each pair up in a table, which may give any size or fail.
 - `measure` is called through a one-line helper. That it passes the pair and the answer on unchanged is proved for a `measure` with no effects, and only tested for others. So is the fact that no call goes around it.
 
 ## What's only tested
 - A store that follows the steps above carries on from every point where it could stop, even while it's carrying on, and ends just as if it hadn't stopped. The test's writes are all or nothing, as yours have to be.
 - A saved plan's rows survive being turned into bytes and back.
-- `items` keeps your order, and `entries` goes by depth and then by your order.
+- `items` keeps your order, even through replacements, and `entries` goes by depth and then by your order.
 - In a new plan, no item's reads cost more than its delta saves, and no change of one base to another measured one would lower the sum. After a removal, no such change to an orphan would.
 - An orphan may move to any of the removed item's ancestors, and the removed item's own base is measured.
 - After an update, no new item's reads cost more than its delta saves, and nor do a counted item's if any allowance is left. The sum is no higher than with an allowance of 0, and then only new items are measured as targets.
-- Updates and removals, in any order, give the same answers whether or not the plan is saved and loaded in between. A plan that was saved before there were updates can be updated.
-- A history that's taken in by updates stays near the size of a new plan, and an update of a large plan is quick.
+- A replacement makes the repairs that a removal would, and measures within its limits. The item's reads cost no more than its delta saves, and it's then found by its new sketch alone. If it's last in your order, it's stored just as if it had been removed and added again.
+- Updates, replacements and removals, in any order, give the same answers whether or not the plan is saved and loaded in between. A plan that was saved before there were updates can be updated.
+- A history that's taken in by updates stays near the size of a new plan, and an update or a replacement in a large plan is quick.
 - Sketches find related items, your order breaks ties, and a popular item is offered as a base to those that are like it.
 - A family of 100,000 lookalikes is planned, saved and repaired without taking quadratic time. Nor does it take that long to plan from measurements that pair one item with 150,000 others.
 
@@ -160,3 +180,8 @@ These are the sizes of a history of 1,000 drafts of 100 blocks that was taken in
 **Planning afresh** wins back only about a tenth from a history that arrived in order, and measures and may rewrite every item. It pays when many items were popular as they arrived and there was no allowance to rewrite them later, or when they arrived out of order under a high depth limit. It also pays if the newest draft is always popular and the edits are tiny: with drafts of 2,000 blocks, that took 3.5 times the size of a new plan with an allowance of 1, and 2.3 times with 2. To find out, plan `plan.items()` again and compare `stored_size()` before you move anything.
 
 The first update after planning or loading builds an index of the sketches, which took 0.6 seconds for 100,000 items and stays in memory, at over 1 KB an item. After that, an update takes time for the items involved and their relatives. Adding one draft to those 100,000 took about half a millisecond. A batch costs several times what `plan` does: 300,000 items took 53 seconds, against 10.
+
+### Replacements
+A replacement uses the same index, and builds it if no update has since the plan was made or loaded. After that, it takes time for the item's relatives and the items that are like it. In a plan of 100,000 drafts, one took under half a millisecond and had two writes, on average. Replacing a whole copy with 100,000 dependents took 0.8 seconds, and rewrote them all.
+
+    stet build test/replacements.stet -o tmp/replacements && tmp/replacements
