@@ -118,32 +118,39 @@ Each write has to be all or nothing, and durable before the next begins. Keep ea
 **To move to a wholly new plan,** first store any new items whole, and do that again if you stop before the plan is saved. Then follow a removal's steps with nothing to delete, and take the entries that changed, in the order of `entries()`, as the repairs. Every item can be rebuilt throughout, though a chain may be up to twice the depth limit until you finish. demo/store.stet does all of this.
 
 ## What's proved
-- In every plan, whether it's new, loaded, updated or has had items removed or replaced, each item leads back to a whole copy within the depth limit and without a cycle, and `chain` returns that route.
-- Every delta is smaller than its item. One that `plan` or `remove` chooses has the size that `measure` returned for that pair, and one from `plan_measured` is among the measurements that you gave.
-- A new plan has exactly your items. Planning fails only if `measure` does, or for a repeated or unknown name, or sizes that add up to more than an Int holds.
+Of every plan, whether it's new, loaded or changed:
+- Each item leads back to a whole copy, within the depth limit and without a cycle, and `chain` returns that route.
+- Every delta is smaller than its item.
 - `entries` lists just the plan's items, each once and after its base. `items` returns just those items too, with their sketches and reads.
 - The totals are the exact sums over `entries`, and the savings are never negative.
-- A call of `plan` or `remove` that succeeds has measured no more than `candidates` bases for an item, and no pair twice. `plan` measures just the pairs that `shortlist` returns.
-- A removal repairs only the removed item's direct dependents. It keeps every other item, changes how they're stored only as its repairs say, and reports exactly what it freed. If it fails, the plan is unchanged.
-- After each repair, if they're made in order, every item can be rebuilt within the depth limit.
-- An update adds just the new items, changes nothing about the old ones but the counts that you gave, changes how items are stored only as its writes say, and reports the exact change in size. It fails only for the reasons above, and then the items, their counts and how they're stored are unchanged.
-- After each of an update's writes, if they're made in order, every old item and every new one that has been written can be rebuilt within the depth limit.
-- An update writes each new item once, and no more old items than the allowance, each once and only to take another base or become whole.
-- A replacement gives the item its new size, sketch and reads, keeps every other item, changes how items are stored only as its writes say, and reports the exact change in size. It fails only for the reasons above, and then the items and how they're stored are unchanged.
-- A replaced item has one write, which is the last. The others are only for its direct dependents, and their deltas have the sizes that `measure` returned. By the last write, no delta in the store is from the old content. After each write, every item, including the replaced one, can be rebuilt within the depth limit.
-- The rows that a plan is saved as always load, and give the same options, items and ways of storing them.
+- What's saved of a plan always loads, with the same options, items and ways of storing them. Turning it into bytes and back is only tested.
+
+Of planning:
+- A new plan has exactly your items. Each delta has the size that `measure` returned for that pair, or that you gave to `plan_measured`.
+- `plan` measures just the pairs that `shortlist` returns: at most `candidates` bases for an item, and no pair twice.
+- Planning fails only if `measure` does, or for a repeated or unknown name, or sizes that add up to more than an Int holds.
+
+Of a removal, an update or a replacement:
+- It changes how items are stored only as its repairs or writes say, and reports the exact change in size.
+- If you make those in order, then after each one, every item in your store leads back to a whole copy within the depth limit.
+- If it fails, the items, their counts and how they're stored are unchanged. An update or a replacement fails only for the reasons listed in its section above.
+
+And of each in turn:
+- A removal keeps every other item, and repairs only those that were deltas from the removed one. Their new deltas have the sizes that `measure` returned. It measures at most `candidates` bases for an item, and no pair twice.
+- An update adds just the new items, and writes each once. The old ones keep their sizes and sketches, and take the counts that you gave. No more of them are written than the allowance, each once and only to take another base or become whole.
+- A replacement gives the item its new size, sketch and reads, and keeps every other item. The item has one write, which is the last, and by then no delta in the store is from its old content. The other writes are only for the items that were deltas from it, and their new deltas have the sizes that `measure` returned.
 
 Where the proofs stop:
-- They're about calls that return, and don't rule out a panic.
-- The searches aren't proved. Their answers are checked on every call, one link and one repair or write at a time, and the rules above on chains, deltas, repairs and writes rest on those checks. So a bug in one would panic and not return a broken plan.
-- They don't say that a plan is any good. One that stored everything whole would meet them.
-- An update's limits on measuring, and that each of its deltas has the size that was measured, are checked on every call, against a ledger of `measure`'s answers. The ledger and the check of the deltas are proved. That every measurement goes through the ledger, with the right budget, is only tested. The same goes for a replaced item's own measuring and delta, except that the check of that delta isn't proved.
-- `plan`, `remove`, `update` and `replace` are proved for a `measure` that looks each pair up in a table, which may give any size or fail.
-- `measure` is called through a one-line helper. That it passes the pair and the answer on unchanged is proved for a `measure` with no effects, and only tested for others. So is the fact that no call goes around it.
+- They're about names and sizes, since the plan never sees your content. That a store gets its content back, even after a stop, is only tested.
+- They're about calls that return, and don't rule out a panic. The limits on measuring are proved for calls that succeed.
+- The searches that choose the bases aren't proved. The rules above on chains, deltas, repairs and writes hold because each search's answer is checked on every call. So a bug in a search would panic, and not return a broken plan.
+- They don't say that a plan is any good, or that a call is quick. A plan that stored everything whole would meet them.
+- For an update, and for a replaced item itself, two rules aren't proved from end to end, but are checked on every call: the limits on measuring, and that each delta has the size that was measured.
+- They treat `measure` as a table of pairs, which may give any size or fail. For one that does more, such as reading files, it's only tested that it gets the right pairs and that its answers are used unchanged. It's also only tested that `measure` gets no calls beyond those that the proofs count.
 
 ## What's only tested
 - A store that follows the steps above carries on from every point where it could stop, even while it's carrying on, and ends just as if it hadn't stopped. The test's writes are all or nothing, as yours have to be.
-- A saved plan's rows survive being turned into bytes and back.
+- A saved plan survives being turned into bytes and back.
 - `items` keeps your order, even through replacements, and `entries` goes by depth and then by your order.
 - In a new plan, no item's reads cost more than its delta saves, and no change of one base to another measured one would lower the sum. After a removal, no such change to an orphan would.
 - An orphan may move to any of the removed item's ancestors, and the removed item's own base is measured.
