@@ -1,10 +1,7 @@
 # Notes
 
 ## Open questions
-- What should become of the items that are stored as differences from one that's replaced? Those
-  differences only fit the old content, so here each such item gets a write too, before the replaced
-  one, just as in a removal. So replacing a much-used base isn't cheap. None of them moves back onto
-  the new content, which would take a second write that only saves space.
+None.
 
 ## Rules that always hold
 1. In a plan, every item leads back to a whole copy, within the depth limit and without a cycle.
@@ -35,6 +32,8 @@
     save space.
 15. A replacement fails only for a name that isn't in the plan, sizes whose total would be too
     large, or a failed measurement.
+16. A replaced item's dependents are repaired as in a removal, before its own write, and none moves
+    back onto the new content. So replacing a much-used base isn't cheap.
 
 ## Other rules
 - I set the price of a shorter chain, in bytes for each difference that a read has to apply, and
@@ -72,7 +71,7 @@
 - An update refuses a count for one of its own new items, as an unknown name.
 - An update only looks near its new items and those whose counts were given. So an allowance with no
   new items and no counts does nothing.
-- A replacement's orphans get just the repairs that a removal would give them. The item's base is
-  then chosen as for an update's new item, and may be a former orphan. Its old base has no special
-  claim, and among items that look the same, those nearest to it in my order are measured.
+- A replaced item's base is chosen as for an update's new item, and may be a former orphan. Its old
+  base has no special claim, and among items that look the same, those nearest to it in my order are
+  measured.
 - A replacement always counts as new content, even if its size and sketch are the same as before.
