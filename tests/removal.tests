@@ -1,7 +1,8 @@
 import deltabase { Item, Measurement, Options, Plan, Removal, Repair, Storage, plan_measured }
 import random
 import ./helpers {
-  Corpus, blank, delta_from, expect_no_better_way, expect_sound, lookalike, store_of, walk,
+  Corpus, blank, delta, delta_from, expect_no_better_way, expect_sound, lookalike, store_of, walk,
+  whole,
 }
 
 data Offline {}
@@ -82,6 +83,14 @@ test "a popular orphan is offered to all the others, and takes the whole copy's 
   var plan = star_of(items, Options { max_depth: 1, candidates: 2 })
   _ = plan.remove("0", (_, _) => 10)
   expect plan.entries().filter(entry => entry.depth == 0).map(entry => entry.name) == ["{popular}"]
+}
+
+test "in a small family, the most popular orphan becomes the new base" {
+  items = ["a", "b", "c", "d"].map(name => lookalike(name, reads: if name == "c" { 5 } else { 0 }))
+  links = items[1..].map(item => Measurement { base: "a", target: item.name, size: 50 })
+  var plan = plan_measured(items, links)
+  expect plan.remove("a", (_, _) => 50)
+    == Removal { repairs: [whole("c"), delta("b", 50, "c"), delta("d", 50, "c")], freed: 50 }
 }
 
 test "among orphans that look the same, the caller's order decides which are measured" {
