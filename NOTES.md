@@ -34,6 +34,9 @@ None.
     large, or a failed measurement.
 16. A replaced item's dependents are repaired as in a removal, before its own write, and none moves
     back onto the new content. So replacing a much-used base isn't cheap.
+17. Removing or replacing each item of a family of lookalikes once, in my order, backwards or
+    shuffled, takes at most 10 writes an item on average, at any size of family. So does keeping only
+    the last ones. An order that always picks the most-used base may cost more.
 
 ## Other rules
 - I set the price of a shorter chain, in bytes for each difference that a read has to apply, and
@@ -59,6 +62,9 @@ None.
 - With a depth limit of 0, nothing is measured.
 - An orphan's new base is one of the removed item's ancestors or another orphan. The removed item's
   own base is always measured, unless `candidates` is 0.
+- With more than 8 orphans, those in the middle third of my order are preferred as the new base,
+  unless one has more reads than the removed item. Each is then measured against at most half of the
+  orphans and ancestors, or 8 if that's more, however high `candidates` is.
 - A removal may free a negative number of bytes, and may make the chains of an orphan and its
   descendants longer, within the depth limit.
 - An update may also measure an item against the ancestors of its closest match, and that match's

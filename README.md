@@ -158,6 +158,7 @@ Where the proofs stop:
 - A replacement makes the repairs that a removal would, and measures within its limits. The item's reads cost no more than its delta saves, and it's then found by its new sketch alone. If it's last in your order, it's stored just as if it had been removed and added again.
 - Updates, replacements and removals, in any order, give the same answers whether or not the plan is saved and loaded in between. A plan that was saved before there were updates can be updated.
 - A history that's taken in by updates stays near the size of a new plan, and an update or a replacement in a large plan is quick.
+- Going through a family of lookalikes once, in your order, backwards or shuffled, takes at most 10 writes an item on average.
 - Sketches find related items, your order breaks ties, and a popular item is offered as a base to those that are like it.
 - A family of 100,000 lookalikes is planned, saved and repaired without taking quadratic time. Nor does it take that long to plan from measurements that pair one item with 150,000 others.
 
@@ -192,3 +193,10 @@ The first update after planning or loading builds an index of the sketches, whic
 A replacement uses the same index, and builds it if no update has since the plan was made or loaded. After that, it takes time for the item's relatives and the items that are like it. In a plan of 100,000 drafts, one took under half a millisecond and had two writes, on average. Replacing a whole copy with 100,000 dependents took 0.8 seconds, and rewrote them all.
 
     stet build test/replacements.stet -o tmp/replacements && tmp/replacements
+
+### Going through lookalikes
+Items that look the same, such as identical tiles, mostly share one base, and all are rewritten when you remove or replace it. So in a large family the new base comes from the middle of your order, and needn't be the most popular item. Going through such a family once, in your order, backwards or shuffled, takes at most 10 writes an item on average, and usually under 3. So does keeping only the last ones. Replacing 4,000 identical tiles took 10,591 writes in order, 4,054 backwards and 6,779 shuffled.
+
+**The plan can't know what you'll take out next.** An order that always picks the most-used base, such as taking the first of `entries()` again after each call, rewrites the rest of the family each time. That's about n² / 2 writes for n items.
+
+    stet build test/turnover.stet -o tmp/turnover && tmp/turnover

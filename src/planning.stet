@@ -102,7 +102,7 @@ pub fn grow_forest(items: [Item], measurements: [Measurement], options: Options)
   }
 
   var forest = Forest.new(options.max_depth), is_placed = List.filled(items.size, false)
-  chosen = choose_storage(items, measurements, Set(), options)
+  chosen = choose_storage(items, measurements, Set(), Map(), options)
   for at, (index, storage) in chosen {
     invariant forest.max_depth == options.max_depth and forest.nodes.size == at
     invariant every i in 0..items.size {
@@ -121,11 +121,13 @@ pub fn grow_forest(items: [Item], measurements: [Measurement], options: Options)
 }
 
 // Returns each item's index and how to store it, with every base before the items that use it. A
-// pinned item keeps its only measured delta, or stays whole if it has none.
+// pinned item keeps its only measured delta, or stays whole if it has none. A favored item is
+// preferred as a whole copy, by that many bytes.
 pub fn choose_storage(
   items: [Item],
   measurements: [Measurement],
   pinned: Set<Size>,
+  favors: Map<Size, Int>,
   options: Options,
 ) -> List<(Size, Storage)> fails Problem {
   claim succeeds == can_be_planned(items, measurements)
@@ -137,6 +139,7 @@ pub fn choose_storage(
 
   var members = members_for(items, measurements, options)
   for index in pinned { members[index].is_pinned = true }
+  for index, favor in favors { members[index].favor = favor }
 
   var chosen = List<(Size, Storage)>()
   for decision in search.choose_bases(members, options.max_depth) {

@@ -5,6 +5,9 @@ import ./options { Options }
 import ./planning { Measurement }
 import ./shortlist
 
+// Up to this many orphans are cheap to repair, even if their new base is always the next to go.
+const few_orphans = 8
+
 // Returns a repair for each orphan, in an order that keeps every item readable throughout.
 pub fn find_repairs<E>(
   forest: Forest,
@@ -40,7 +43,8 @@ pub fn find_repairs<E>(
   )
   family = near + descendants.filter(node => node.base() != removed)
   items = family.map(node => node.item)
-  bases = bases_to_measure(items[..near.size], forest.nodes[removed], options)
+  favors = favor_middle(near, forest.nodes[removed], options)
+  bases = bases_to_measure(items[..near.size], favors, forest.nodes[removed], options)
 
   prove every node in descendants { forest.nodes.get(node.item.name) == node }
   prove every node in near { forest.nodes.get(node.item.name) == node }
@@ -77,7 +81,7 @@ pub fn find_repairs<E>(
     }
   }
 
-  chosen = planning.choose_storage(items, measurements, pinned, options) catch problem {
+  chosen = planning.choose_storage(items, measurements, pinned, favors, options) catch problem {
     panic("a part of a plan can always be planned: {problem}")
   }
 
@@ -86,22 +90,52 @@ pub fn find_repairs<E>(
     .map(((index, storage)) => Repair { name: items[index].name, storage })
 }
 
+// Lookalikes all move to one base, and are repaired again when that goes. Callers often go through
+// them from one end, so the middle third are favored, and the base outlasts a third of the rest.
+//
+// Returns the weight to add to each of those, so that it just outweighs the removed item. A more
+// popular orphan still comes first, but not twice running, which would hand a family that's listed
+// by popularity from each item to the next.
+fn favor_middle(near: [Node], removed: Node, options: Options) -> Map<Size, Int> {
+  var favors = Map<Size, Int>()
+  if near.count(node => node.base() == removed.item.name) <= few_orphans { return favors }
+
+  removed_weight = options.weight(removed.item.reads, removed.item.size)
+  for at in near.size / 3..near.size - near.size / 3 {
+    favors[at] =
+      max(0, removed_weight + 1 - options.weight(near[at].item.reads, near[at].item.size))
+  }
+
+  favors
+}
+
 // The removed item's own base gets a place on every shortlist, whatever the sketches say, since it
 // leaves room for any orphan's descendants.
-fn bases_to_measure(items: [Item], removed: Node, options: Options) -> List<List<Size>> {
+fn bases_to_measure(
+  items: [Item],
+  favors: Map<Size, Int>,
+  removed: Node,
+  options: Options,
+) -> List<List<Size>> {
   claim every bases in result {
     bases.size <= options.candidates and bases.all_distinct(base => base)
   }
 
-  weights = items.map(item => options.weight(item.reads, item.size))
+  var weights = items.map(item => options.weight(item.reads, item.size))
+  for at, favor in favors { weights[at] += favor }
+
+  // An item with most of the reads would take the favored base's place, if all were offered it.
+  var places = options.candidates
+  if not favors.is_empty() { places = min(places, max(few_orphans, items.size / 2)) }
+
   old_base = items.find_where(item => removed.base() == item.name)
-  if old_base is some(at) and options.candidates > 0 {
-    var bases = shortlist.likely_bases(items, weights, options.candidates - 1)
+  if old_base is some(at) and places > 0 {
+    var bases = shortlist.likely_bases(items, weights, places - 1)
     for edit list in bases { _ = list.push_unique(at) }
     return bases
   }
 
-  shortlist.likely_bases(items, weights, options.candidates)
+  shortlist.likely_bases(items, weights, places)
 }
 
 // The budget has been kept so far, and nothing has been measured for the items from `next` on. The

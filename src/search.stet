@@ -17,6 +17,8 @@ pub data Member {
   choices: List<Choice> = [],
   // A pinned member keeps its only choice, or stays whole if it has none.
   is_pinned: Bool = false,
+  // A star around this member is formed ahead of one that saves up to this many bytes more.
+  favor: Int = 0,
 }
 
 // A hub may have a choice for every other member, so this doesn't look at them all.
@@ -96,17 +98,20 @@ fn Search.form_stars(edit self) {
   }
 
   var is_center = List.filled(@members.size, false)
-  gains =
-    List.filled_by(@members.size, index => (@star_gain(index, offers[index], is_center), index))
-  var queue = Heap.of(gains, (a, b) => a > b)
-  while queue.pop((a, b) => a > b) is some((old_gain, center)) {
+  merits = List.filled_by(@members.size, index => {
+    (@star_gain(index, offers[index], is_center) + @members[index].favor, index)
+  })
+
+  var queue = Heap.of(merits, (a, b) => a > b)
+  while queue.pop((a, b) => a > b) is some((old_merit, center)) {
     if @members[center].is_pinned { continue }
     gain = @star_gain(center, offers[center], is_center)
     if gain <= 0 { continue }
 
     // A star that's nearly the best will do, or a hub could be weighed again after each other star.
-    if gain < old_gain - old_gain / 64 {
-      queue.push((gain, center), (a, b) => a > b)
+    merit = gain + @members[center].favor
+    if merit < old_merit - old_merit / 64 {
+      queue.push((merit, center), (a, b) => a > b)
       continue
     }
 
