@@ -37,6 +37,8 @@ None.
 17. Removing or replacing each item of a family of lookalikes once, in my order, backwards or
     shuffled, takes at most 10 writes an item on average, at any size of family. So does keeping only
     the last ones. An order that always picks the most-used base may cost more.
+18. An allowance that isn't spent costs no time for the rest of the family, so adding twice as many
+    lookalikes takes about twice as long.
 
 ## Other rules
 - I set the price of a shorter chain, in bytes for each difference that a read has to apply, and

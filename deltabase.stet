@@ -3,6 +3,7 @@
 pub module
 
 import bytes { Bytes }
+import ./src/branches { Branches }
 import ./src/forest { Forest, Node }
 import ./src/index { Index }
 import ./src/options as settings
@@ -39,7 +40,13 @@ pub data Removal { repairs: List<Repair>, freed: Int }
 pub data Update { writes: List<Write>, change: Int }
 
 // The first update or replacement builds the index, so a plan that has neither doesn't pay for one.
-pub type Plan { forest: Forest, pub readonly options: Options, index: Index? = none }
+// In the same way, `branches` waits for the first update that has an allowance.
+pub type Plan {
+  forest: Forest,
+  pub readonly options: Options,
+  index: Index? = none,
+  branches: Branches = Branches.new(),
+}
   claim @forest.max_depth == @options.max_depth
 
 // Makes a plan. `measure(base, target)` is given two items' names, and returns the size of a delta
@@ -158,6 +165,7 @@ pub fn Plan.remove<E>(edit self, name: Str, measure: fn(Str, Str) -> Size fails 
   size_before = @forest.stored_size
   if edit @index is some(lookup) { lookup.remove(@forest.nodes[name].item) }
   @forest.remove(name, repairs)
+  @branches.refresh(@forest, @options, repairs.map(repair => repair.name) + [name])
   Removal { repairs, freed: size_before - @forest.stored_size }
 }
 
@@ -207,14 +215,17 @@ pub fn Plan.update<E>(
   updating.check(@forest, items, counts)
   if @index is none { @index = Index.of(@forest) }
   edit lookup = @index else panic("it was just built")
+  if allowance > 0 { @branches.start(@forest, @options) }
   first_position = if lookup.last() is some(last) { @forest.nodes[last].position + 1 } else { 0 }
   request = proposal.Request { items, first_position, counts, allowance, repairs: [] }
-  writes = updating.find_writes(@forest, lookup, @options, request, measure)
+  writes = updating.find_writes(@forest, lookup, @branches, @options, request, measure)
 
   size_before = @forest.stored_size
   for item in items { lookup.add(item) }
   @forest.update(items, first_position, writes)
   @forest.set_reads(counts)
+  changed = writes.map(write => write.name) + counts.map(count => count.name)
+  @branches.refresh(@forest, @options, changed)
   Update { writes, change: @forest.stored_size - size_before }
 }
 
@@ -280,6 +291,7 @@ pub fn Plan.replace<E>(edit self, item: Item, measure: fn(Str, Str) -> Size fail
   size_before = @forest.stored_size
   lookup.replace(@forest.nodes[item.name].item, item.sketch)
   @forest.replace(item, writes)
+  @branches.refresh(@forest, @options, writes.map(write => write.name))
   Update { writes, change: @forest.stored_size - size_before }
 }
 

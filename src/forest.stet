@@ -304,8 +304,6 @@ fn Forest.has_dependents(self, name: Str) -> Bool {
   @dependents.get(name) is some(names) and not names.is_empty()
 }
 
-pub fn Forest.dependents_of(self, name: Str) -> List<Text> { @dependents.get(name)?.keys() else [] }
-
 // Lists an item and all that need it, with each base before its dependents.
 pub fn Forest.subtree(self, name: Str) -> List<Text> {
   var names: List<Text> = [name], at = 0

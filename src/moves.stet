@@ -65,15 +65,15 @@ fn Revision.best_move(edit self, at: Size) -> Move? {
 
 // A dependent that would be pushed too deep can move to the same base first. Returns none if one of
 // them wasn't measured against it.
-fn Revision.steps_to_make_way(edit self, at: Size, choice: Choice) -> List<Step>? {
+fn Revision.steps_to_make_way(self, at: Size, choice: Choice) -> List<Step>? {
   shift = @depth_with(choice) - @depth(at)
   var steps = List<Step>()
   if shift <= 0 or choice.size >= @members[at].stored_size() { return steps }
 
-  @load_dependents(at)
-  for below in @members[at].dependents.keys() {
-    fits = @depth(below) + shift <= @deepest(below, @members[below].stored_size())
-    if fits and @change_below(below, shift) is not none { continue }
+  depth = @depth_with(choice)
+  for below in @members[at].dependents {
+    fits = depth + 1 <= @deepest(below, @members[below].stored_size())
+    if fits and @has_room_below(below, depth + 1) { continue }
     other = try @members[below].choices.first_where(each => each.base == choice.base)
     steps.push(Step { member: below, choice: other })
   }
@@ -131,39 +131,42 @@ fn Revision.is_promising(self, step: Step, change_so_far: i128) -> Bool {
 
 // Returns how a step would change the sum, or none if it isn't allowed. Its base mustn't be one of
 // the member's descendants.
-fn Revision.change_of(edit self, step: Step) -> i128? {
-  shift = @depth_with(step.choice) - @depth(step.member)
-  if step.choice is some(choice) and @depth_with(choice) > @deepest(step.member, choice.size) {
-    return none
-  }
-
-  member = @members[step.member]
-  own = i128(member.weight) * shift
-    + (step.choice?.size else member.item.size)
-    - member.stored_size()
-  own + try @change_below(step.member, shift)
+fn Revision.change_of(self, step: Step) -> i128? {
+  (member, depth) = (@members[step.member], @depth_with(step.choice))
+  shift = depth - @depth(step.member)
+  if step.choice is some(choice) and depth > @deepest(step.member, choice.size) { return none }
+  if shift > 0 and not @has_room_below(step.member, depth) { return none }
+  member.load * shift + (step.choice?.size else member.item.size) - member.stored_size()
 }
 
-// Returns how the sum would change if a member's descendants were this much deeper, or none if that
-// would push one of them too deep.
-fn Revision.change_below(edit self, top: Size, shift: Int) -> i128? {
-  var change: i128 = 0, waiting: List<(Size, Int)> = [(top, @depth(top) + shift)]
-  while shift != 0 and waiting.pop() is some((at, depth)) {
-    @load_dependents(at)
-    for below in @members[at].dependents {
-      if shift > 0 and depth >= @deepest(below, @members[below].stored_size()) { return none }
-      change += i128(@members[below].weight) * shift
+// Whether a member could be at this depth, without any of its descendants being too deep.
+fn Revision.has_room_below(self, top: Size, top_depth: Int) -> Bool {
+  var waiting: List<(Size, Int)> = [(top, top_depth)]
+  while waiting.pop() is some((at, depth)) {
+    member = @members[at]
+    if not @branches.have_room(member.item.name, depth, name => @by_name.has(name)) { return false }
+    for below in member.dependents {
+      if depth >= @deepest(below, @members[below].stored_size()) { return false }
       waiting.push((below, depth + 1))
     }
   }
 
-  change
+  true
 }
 
 // Takes a step, and returns the one that undoes it.
 fn Revision.link(edit self, step: Step) -> Step {
   before = replace(edit @members[step.member].choice, step.choice)
-  if before is some(choice) { @members[choice.base].dependents.swap_remove(step.member) }
-  if step.choice is some(choice) { @members[choice.base].dependents.add(step.member) }
+  load = @members[step.member].load
+  if before is some(choice) {
+    @members[choice.base].dependents.swap_remove(step.member)
+    @add_load(choice.base, -load)
+  }
+
+  if step.choice is some(choice) {
+    @members[choice.base].dependents.add(step.member)
+    @add_load(choice.base, load)
+  }
+
   Step { member: step.member, choice: before }
 }

@@ -1,5 +1,6 @@
 // Chooses which pairs an update measures, and proposes its writes. `updating` checks both, or
 // `replacing` does if the one new item is taking an old one's place.
+import ./branches { Branches }
 import ./forest { Forest, Item, ReadCount, Repair }
 import ./index { Index }
 import ./options { Options }
@@ -23,11 +24,12 @@ type Offer { base: Size, target: Size }
 pub fn propose_writes<E>(
   forest: Forest,
   index: Index,
+  branches: Branches,
   options: Options,
   request: Request,
   measure: fn(Str, Str) -> Size fails E,
 ) -> List<Repair> fails E {
-  var revision = Revision.new(forest, request.items, request.first_position, options)
+  var revision = Revision.new(forest, branches, request.items, request.first_position, options)
   for repair in request.repairs { revision.assume(repair) }
   if options.max_depth == 0 { return revision.finish() }
 

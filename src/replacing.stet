@@ -1,6 +1,7 @@
 // Works out the writes that give an item new content. Its dependents' deltas only fit the old
 // content, so they're repaired first, just as for a removal. The item is then placed as an update's
 // new item is.
+import ./branches { Branches }
 import ./forest { Forest, Item, Repair }
 import ./index { Index }
 import ./ledger { Ledger }
@@ -58,10 +59,17 @@ fn place<E>(
   first_position = forest.nodes[item.name].position
   request = Request { items: [item], first_position, counts: [], allowance: 0, repairs }
   var measured = Ledger.new(options.candidates, 1)
-  writes = proposal.propose_writes(forest, index, options, request, (base, target) => {
-    if target != item.name { panic("only the replaced item is a target") }
-    measured.ask(base, target, measure)
-  })
+  writes = proposal.propose_writes(
+    forest,
+    index,
+    Branches.new(),
+    options,
+    request,
+    (base, target) => {
+      if target != item.name { panic("only the replaced item is a target") }
+      measured.ask(base, target, measure)
+    },
+  )
 
   [write] = writes else panic("there's one write")
   if write.name != item.name { panic("only the replaced item is written") }

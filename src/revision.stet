@@ -2,6 +2,7 @@
 // until all the measuring is done, so a failure leaves it as it was.
 part moves
 
+import ./branches { Branches }
 import ./forest { Delta, Forest, Item, Repair, Storage }
 import ./options { Options }
 import ./search { Choice }
@@ -11,14 +12,15 @@ pub data Member {
   position: Size,
   // What each step of this member's chain costs, in bytes.
   weight: Int,
+  // The sum of its weight and those of its descendants.
+  load: i128,
   // It's none for a whole copy.
   choice: Choice? = none,
   // Every delta whose size is known, even if it's too large to use.
   choices: List<Choice> = [],
   measured: Size = 0,
-  // An old member's dependents are only loaded if a move needs them.
+  // Those that are members. `branches` knows about the rest.
   dependents: Set<Size> = Set(),
-  has_all_dependents: Bool = false,
   // A member has one write at most, so once it has that it can't move.
   is_written: Bool = false,
 }
@@ -28,6 +30,8 @@ pub fn Member.stored_size(self) -> Size { @choice?.size else @item.size }
 // The new items come first, in order, and start out whole. Old ones are added as they're needed.
 pub type Revision {
   forest: read Forest,
+  // Only an old member's move needs this, so with no allowance it may be empty.
+  branches: read Branches,
   pub readonly options: Options,
   pub readonly members: List<Member> = [],
   new_count: Size,
@@ -37,23 +41,17 @@ pub type Revision {
   allowance: Int = 0,
 }
 
-// Unlike a new plan, an update has to choose between items that are all too deep. So this doesn't
-// stop at the item's size, but only where sums could overflow. That's more than any delta saves, so
-// such an item never moves down, and a move that lowers the sum here lowers the true one too.
-fn weight_for(reads: Size, options: Options) -> Int {
-  Int(min(i128(reads) * options.step_cost, 1 << 60))
-}
-
 pub fn Revision.new(
   forest: Forest,
+  branches: Branches,
   items: [Item],
   first_position: Size,
   options: Options,
 ) -> Revision {
-  var revision = Revision { forest, options, new_count: items.size }
+  var revision = Revision { forest, branches, options, new_count: items.size }
   for at, item in items {
-    (position, weight) = (first_position + at, weight_for(item.reads, options))
-    revision.members.push(Member { item, position, weight, has_all_dependents: true })
+    (position, weight) = (first_position + at, options.live_weight(item.reads))
+    revision.members.push(Member { item, position, weight, load: weight })
     revision.by_name[item.name] = at
   }
 
@@ -70,9 +68,12 @@ pub fn Revision.load(edit self, name: Str) -> Size {
 
   for each in reverse missing {
     node = @forest.nodes[each]
-    weight = weight_for(node.item.reads, @options)
-    var member = Member { item: node.item, position: node.position, weight }
-    if node.storage is :delta(delta) {
+    weight = @options.live_weight(node.item.reads)
+    load = weight + @branches.load_below(each)
+    var member = Member { item: node.item, position: node.position, weight, load }
+
+    // A replaced item's orphan counts as whole until its repair is assumed.
+    if node.storage is :delta(delta) and not @is_new(@by_name[delta.base]) {
       choice = Choice { base: @by_name[delta.base], size: delta.size }
       member.choice = choice
       member.choices.push(choice)
@@ -84,11 +85,6 @@ pub fn Revision.load(edit self, name: Str) -> Size {
   }
 
   @by_name[name]
-}
-
-fn Revision.load_dependents(edit self, at: Size) {
-  if replace(edit @members[at].has_all_dependents, true) { return }
-  for name in @forest.dependents_of(@members[at].item.name) { _ = @load(name) }
 }
 
 // Takes a repair as already made, though the forest doesn't have it yet. It isn't one of the
@@ -105,7 +101,14 @@ pub fn Revision.assume(edit self, repair: Repair) {
 }
 
 pub fn Revision.set_reads(edit self, at: Size, reads: Size) {
-  @members[at].weight = weight_for(reads, @options)
+  weight = @options.live_weight(reads)
+  @add_load(at, weight - replace(edit @members[at].weight, weight))
+}
+
+// Adds to the loads of a member and its ancestors.
+fn Revision.add_load(edit self, from: Size, load: i128) {
+  if load == 0 { return }
+  for at in @way_up(from) { @members[at].load += load }
 }
 
 pub fn Revision.is_new(self, at: Size) -> Bool { at < @new_count }
@@ -143,17 +146,9 @@ pub fn Revision.is_within(self, member: Size, top: Size) -> Bool {
   true
 }
 
-// The deepest that a member may be as a delta of this size: within the limit, and with reads that
-// cost no more than the delta saves. It's 0 if the delta is no use.
+// The deepest that a member may be as a delta of this size.
 fn Revision.deepest(self, at: Size, delta_size: Size) -> Int {
-  member = @members[at]
-  saving = member.item.size - delta_size
-  if saving <= 0 { return 0 }
-  if member.weight == 0 {
-    @options.max_depth
-  } else {
-    min(@options.max_depth, saving / member.weight)
-  }
+  @options.deepest(@members[at].item.size - delta_size, @members[at].weight)
 }
 
 // What it costs to store a member in this many bytes at this depth, once that's shared among the

@@ -1,5 +1,6 @@
 // Works out the writes that bring a live plan up to date. The search isn't proved, so all that it
 // asks and answers is checked here.
+import ./branches { Branches }
 import ./forest { Forest, Item, ReadCount, Repair }
 import ./index { Index }
 import ./ledger { Ledger }
@@ -50,6 +51,7 @@ pub spec fn is_valid(forest: Forest, items: [Item], counts: [ReadCount]) -> Bool
 pub fn find_writes<E>(
   forest: Forest,
   index: Index,
+  branches: Branches,
   options: Options,
   request: Request,
   measure: fn(Str, Str) -> Size fails E,
@@ -58,7 +60,7 @@ pub fn find_writes<E>(
 
   shares = request.items.size + request.counts.size + request.allowance
   var measured = Ledger.new(options.candidates, shares)
-  writes = proposal.propose_writes(forest, index, options, request, (base, target) => {
+  writes = proposal.propose_writes(forest, index, branches, options, request, (base, target) => {
     if request.allowance == 0 and forest.nodes.has(target) { panic("only new items are targets") }
     measured.ask(base, target, measure)
   })
