@@ -1,9 +1,17 @@
 // Takes in thousands of versions in one update, under depth limits that allow very long chains.
 import deltabase { Options }
+import random
 import tasks
+import /bench/histories { number }
 import /bench/logs
 
 const count = 5_000
+
+// What a delta measures: what the target has gained, all that differs, or always the same.
+type Deltas = growing | symmetric | even
+type Order = forwards | backwards | shuffled
+
+data Shape { deltas: Deltas, order: Order, is_newest_read: Bool, max_depth: Size }
 
 fn ensure(is_true: Bool, what: Str) {
   if not is_true { panic("expected {what}") }
@@ -21,10 +29,50 @@ fn take_in_log(max_depth: Size) {
   ensure(plan.stored_size() <= 250_000, "nearly the smallest size")
 }
 
-fn main() {
+fn take_in_shape(shape: Shape) {
+  var items = logs.versions(2_000), rng = random.new(1)
+  if shape.is_newest_read { items[items.size - 1].reads = 1 }
+  match shape.order {
+    :forwards => {}
+    :backwards => items.reverse()
+    :shuffled => rng.shuffle(edit items)
+  }
+
+  // A step costs so little that reads don't keep a chain short.
+  var plan = deltabase.plan_measured([], [], Options { max_depth: shape.max_depth, step_cost: 1 })
+  _ = plan.update(items, [], (base, target) => match shape.deltas {
+    :growing => logs.delta_size(base, target)
+    :symmetric => 8 + 40 * (number(target) - number(base)).abs()
+    :even => 8
+  })
+
+  ensure(plan.stored_size() < plan.whole_size() / 100, "the versions to be deltas")
+}
+
+fn main() -> u8 {
   // Each takes a few seconds at most, so this leaves room for a slow machine.
   limits = tasks.Limits { cpu: :total(30s) }
   for max_depth in [1_000, 250, 1_000_000] {
     tasks.isolated(limits: limits, () => take_in_log(max_depth))
   }
+
+  // Each of these takes about a second.
+  shape_limits = tasks.Limits { cpu: :total(10s) }
+  var code: u8 = 0
+  for deltas in Deltas.all {
+    for order in Order.all {
+      for (is_newest_read, max_depth) in [(false, 700), (true, 700), (true, 1_000_000)] {
+        shape = Shape { deltas, order, is_newest_read, max_depth }
+        _ = tasks.isolated(
+          limits: shape_limits,
+          () => take_in_shape(shape),
+        ) catch tasks.StopReport(report) {
+          Log.line("{shape}: {report}")
+          code = 1
+        }
+      }
+    }
+  }
+
+  code
 }
