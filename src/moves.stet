@@ -30,7 +30,7 @@ pub fn Revision.improve(edit self, movers: [Size], allowance: Size) {
 }
 
 fn Revision.take_step(edit self, step: Step) {
-  _ = @link(step)
+  @link(step)
   if not @is_new(step.member) {
     @allowance -= 1
     @write(step.member)
@@ -44,19 +44,20 @@ fn Revision.may_take(self, steps: [Step]) -> Bool {
 }
 
 // Returns none if no move of this member lowers the sum.
-fn Revision.best_move(edit self, at: Size) -> Move? {
+fn Revision.best_move(self, at: Size) -> Move? {
   as_whole = Step { member: at, choice: none }
   if not @may_take([as_whole]) { return none }
 
   var moves = List<Move>()
-  @try_steps([], as_whole, edit moves)
-  for choice in copy @members[at].choices {
+  @try_steps([], as_whole, 0, edit moves)
+  for choice in @members[at].choices {
     step = Step { member: at, choice }
     if @is_within(choice.base, at) {
       // A descendant can be the base if it becomes whole first.
-      @try_steps([Step { member: choice.base, choice: none }], step, edit moves)
+      @try_steps([Step { member: choice.base, choice: none }], step, 1, edit moves)
     } else {
-      @try_steps(@steps_to_make_way(at, choice) else continue, step, edit moves)
+      first = @steps_to_make_way(at, choice) else continue
+      @try_steps(first, step, @depth_with(choice), edit moves)
     }
   }
 
@@ -66,14 +67,13 @@ fn Revision.best_move(edit self, at: Size) -> Move? {
 // A dependent that would be pushed too deep can move to the same base first. Returns none if one of
 // them wasn't measured against it.
 fn Revision.steps_to_make_way(self, at: Size, choice: Choice) -> List<Step>? {
-  shift = @depth_with(choice) - @depth(at)
-  var steps = List<Step>()
-  if shift <= 0 or choice.size >= @members[at].stored_size() { return steps }
-
   depth = @depth_with(choice)
+  var steps = List<Step>()
+  if depth <= @depth(at) or choice.size >= @members[at].stored_size() { return steps }
+
   for below in @members[at].dependents {
-    fits = depth + 1 <= @deepest(below, @members[below].stored_size())
-    if fits and @has_room_below(below, depth + 1) { continue }
+    stay = Step { member: below, choice: @members[below].choice }
+    if @has_room(stay, depth + 1, []) { continue }
     other = try @members[below].choices.first_where(each => each.base == choice.base)
     steps.push(Step { member: below, choice: other })
   }
@@ -96,71 +96,75 @@ fn Revision.toll(self, step: Step) -> Int {
   }
 }
 
-// Takes some first steps, tries a last one, and undoes them. If all of them are allowed, and
-// together they lower the sum, they're added as a move.
-fn Revision.try_steps(edit self, first: [Step], last: Step, edit moves: List<Move>) {
-  steps = first + [last]
-  if not @may_take(steps) { return }
-
-  var change: i128 = 0, undo = List<Step>()
+// Each first step takes a branch out from under the last step's member, which then goes to `depth`.
+// If together they lower the sum, and all are allowed, they're added as a move.
+fn Revision.try_steps(self, first: [Step], last: Step, depth: Int, edit moves: List<Move>) {
+  var first_change: i128 = 0, load = @members[last.member].load
   for step in first {
-    change += @change_of(step) else break
-    undo.push(@link(step))
+    first_change += @change_of(step, @depth_with(step.choice), @members[step.member].load)
+    load -= @members[step.member].load
   }
 
-  if undo.size == first.size and @is_promising(last, change) and @change_of(last) is some(more) {
-    if change + more < 0 { moves.push(Move { steps, change: change + more }) }
-  }
+  // Most moves end here, before any walk through the descendants.
+  change = first_change + @change_of(last, depth, load)
+  if change >= 0 or not @is_promising(last, depth, first_change) { return }
 
-  for step in reverse undo { _ = @link(step) }
+  steps = first + [last]
+  if @may_take(steps)
+      and first.all(step => @has_room(step, @depth_with(step.choice), []))
+      and @has_room(last, depth, first) {
+    moves.push(Move { steps, change })
+  }
 }
 
-// Judges a step by its own member, which spares a walk through all of the descendants.
-fn Revision.is_promising(self, step: Step, change_so_far: i128) -> Bool {
-  member = @members[step.member]
-  (depth, new_depth) = (@depth(step.member), @depth_with(step.choice))
-  size = step.choice?.size else member.item.size
-  if new_depth < depth { return true }
+// Returns how the sum would change if a step took its member to this depth, with this load.
+fn Revision.change_of(self, step: Step, depth: Int, load: i128) -> i128 {
+  load * (depth - @depth(step.member)) + @size_after(step) - @members[step.member].stored_size()
+}
+
+fn Revision.size_after(self, step: Step) -> Size {
+  step.choice?.size else @members[step.member].item.size
+}
+
+// Judges a step by its own member.
+fn Revision.is_promising(self, step: Step, new_depth: Int, change_so_far: i128) -> Bool {
+  (member, size) = (@members[step.member], @size_after(step))
+  if new_depth < member.depth { return true }
 
   // A small saving isn't worth the depth that later drafts will need.
   change_so_far + size < member.stored_size()
-    and (new_depth == depth
+    and (new_depth == member.depth
       or @shared_cost(step.member, size, new_depth)
-        <= @shared_cost(step.member, member.stored_size(), depth))
+        <= @shared_cost(step.member, member.stored_size(), member.depth))
 }
 
-// Returns how a step would change the sum, or none if it isn't allowed. Its base mustn't be one of
-// the member's descendants.
-fn Revision.change_of(self, step: Step) -> i128? {
-  (member, depth) = (@members[step.member], @depth_with(step.choice))
-  shift = depth - @depth(step.member)
-  if step.choice is some(choice) and depth > @deepest(step.member, choice.size) { return none }
-  if shift > 0 and not @has_room_below(step.member, depth) { return none }
-  member.load * shift + (step.choice?.size else member.item.size) - member.stored_size()
-}
+// Whether a step could take its member to this depth, and neither leave it too deep nor push a
+// descendant too deep. The `earlier` steps will have taken their branches away.
+fn Revision.has_room(self, step: Step, depth: Int, earlier: [Step]) -> Bool {
+  if depth > @deepest(step.member, @size_after(step)) { return false }
+  if depth <= @depth(step.member) { return true }
 
-// Whether a member could be at this depth, without any of its descendants being too deep.
-fn Revision.has_room_below(self, top: Size, top_depth: Int) -> Bool {
-  var waiting: List<(Size, Int)> = [(top, top_depth)]
-  while waiting.pop() is some((at, depth)) {
-    member = @members[at]
-    if not @branches.have_room(member.item.name, depth, name => @by_name.has(name)) { return false }
-    for below in member.dependents {
-      if depth >= @deepest(below, @members[below].stored_size()) { return false }
-      waiting.push((below, depth + 1))
+  gone = Set.of(earlier.map(each => each.member))
+  var waiting: List<(Size, Int)> = [(step.member, depth)]
+  while waiting.pop() is some((at, new_depth)) {
+    name = @members[at].item.name
+    if not @branches.have_room(name, new_depth, below => @by_name.has(below)) { return false }
+    for below in @members[at].dependents {
+      if gone.has(below) { continue }
+      if new_depth >= @deepest(below, @members[below].stored_size()) { return false }
+      waiting.push((below, new_depth + 1))
     }
   }
 
   true
 }
 
-// Takes a step, and returns the one that undoes it.
-fn Revision.link(edit self, step: Step) -> Step {
-  before = replace(edit @members[step.member].choice, step.choice)
+// Takes a step, and brings the loads above its member and the depths below it up to date.
+fn Revision.link(edit self, step: Step) {
   load = @members[step.member].load
-  if before is some(choice) {
-    @members[choice.base].dependents.swap_remove(step.member)
-    @add_load(choice.base, -load)
+  if replace(edit @members[step.member].choice, step.choice) is some(before) {
+    @members[before.base].dependents.swap_remove(step.member)
+    @add_load(before.base, -load)
   }
 
   if step.choice is some(choice) {
@@ -168,5 +172,10 @@ fn Revision.link(edit self, step: Step) -> Step {
     @add_load(choice.base, load)
   }
 
-  Step { member: step.member, choice: before }
+  shift = @depth_with(step.choice) - @depth(step.member)
+  var waiting: List<Size> = [step.member]
+  while shift != 0 and waiting.pop() is some(at) {
+    @members[at].depth += shift
+    for below in @members[at].dependents { waiting.push(below) }
+  }
 }

@@ -16,6 +16,7 @@ pub data Member {
   load: i128,
   // It's none for a whole copy.
   choice: Choice? = none,
+  depth: Int = 0,
   // Every delta whose size is known, even if it's too large to use.
   choices: List<Choice> = [],
   measured: Size = 0,
@@ -76,6 +77,7 @@ pub fn Revision.load(edit self, name: Str) -> Size {
     if node.storage is :delta(delta) and not @is_new(@by_name[delta.base]) {
       choice = Choice { base: @by_name[delta.base], size: delta.size }
       member.choice = choice
+      member.depth = @depth_with(choice)
       member.choices.push(choice)
       @members[choice.base].dependents.add(@members.size)
     }
@@ -96,7 +98,7 @@ pub fn Revision.assume(edit self, repair: Repair) {
   }
 
   at = @load(repair.name)
-  _ = @link(Step { member: at, choice })
+  @link(Step { member: at, choice })
   @members[at].choices = if choice is some(only) { [only] } else { [] }
 }
 
@@ -125,15 +127,7 @@ pub fn Revision.way_up(self, from: Size) -> List<Size> {
   way
 }
 
-pub fn Revision.depth(self, of: Size) -> Int {
-  var depth = 0, at = of
-  while @members[at].choice is some(choice) {
-    at = choice.base
-    depth += 1
-  }
-
-  depth
-}
+pub fn Revision.depth(self, of: Size) -> Int { @members[of].depth }
 
 fn Revision.depth_with(self, choice: Choice?) -> Int {
   if choice is some(link) { @depth(link.base) + 1 } else { 0 }
@@ -142,8 +136,8 @@ fn Revision.depth_with(self, choice: Choice?) -> Int {
 // Whether a member is `top`, or one of its descendants.
 pub fn Revision.is_within(self, member: Size, top: Size) -> Bool {
   var at = member
-  while at != top { at = (@members[at].choice else return false).base }
-  true
+  while @depth(at) > @depth(top) and @members[at].choice is some(choice) { at = choice.base }
+  at == top
 }
 
 // The deepest that a member may be as a delta of this size.
@@ -177,7 +171,7 @@ pub fn Revision.place(edit self, at: Size) {
     if cost < lowest { (best, lowest) = (choice, cost) }
   }
 
-  _ = @link(Step { member: at, choice: best })
+  @link(Step { member: at, choice: best })
 }
 
 // Gives a member the next write, after any new ancestors that don't have theirs yet. Until then a
