@@ -39,6 +39,7 @@ None.
     the last ones. An order that always picks the most-used base may cost more.
 18. An allowance that isn't spent costs no time for the rest of the family, so adding twice as many
     lookalikes takes about twice as long.
+19. A batch of thousands of versions takes seconds, at any depth limit.
 
 ## Other rules
 - I set the price of a shorter chain, in bytes for each difference that a read has to apply, and

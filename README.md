@@ -159,7 +159,7 @@ Where the proofs stop:
 - Updates, replacements and removals, in any order, give the same answers whether or not the plan is saved and loaded in between. A plan that was saved before there were updates can be updated.
 - A history that's taken in by updates stays near the size of a new plan, and an update or a replacement in a large plan is quick.
 - Going through a family of lookalikes once, in your order, backwards or shuffled, takes at most 10 writes an item on average.
-- An allowance that isn't spent costs no time for the rest of a large family.
+- An allowance that isn't spent costs no time for the rest of a large family, and a batch of thousands of versions takes seconds under a high depth limit.
 - Sketches find related items, your order breaks ties, and a popular item is offered as a base to those that are like it.
 - A family of 100,000 lookalikes is planned, saved and repaired without taking quadratic time. Nor does it take that long to plan from measurements that pair one item with 150,000 others.
 
@@ -188,7 +188,9 @@ These are the sizes of a history of 1,000 drafts of 100 blocks that was taken in
 
 **Planning afresh** wins back only about a tenth from a history that arrived in order, and measures and may rewrite every item. It pays when many items were popular as they arrived and there was no allowance to rewrite them later, or when they arrived out of order under a high depth limit. It also pays if the newest draft is always popular and the edits are tiny: with drafts of 2,000 blocks, that took 3.5 times the size of a new plan with an allowance of 1, and 2.3 times with 2. To find out, plan `plan.items()` again and compare `stored_size()` before you move anything.
 
-The first update after planning or loading builds an index of the sketches, which took 0.6 seconds for 100,000 items and stays in memory, at over 1 KB an item. The first one with an allowance also sums up what hangs from each base. After that, an update takes time for the items involved and their ancestors, and for the descendants of any that it rewrites. Adding one draft to those 100,000 took about half a millisecond. A batch costs several times what `plan` does: 300,000 items took 53 seconds, against 10.
+The first update after planning or loading builds an index of the sketches, which took 0.6 seconds for 100,000 items and stays in memory, at over 1 KB an item. The first one with an allowance also sums up what hangs from each base. After that, an update takes time for the items involved and their ancestors, and for the descendants of any that it rewrites. Adding one draft to those 100,000 took about half a millisecond. A batch costs several times what `plan` does: 300,000 items took 53 seconds, against 10. Its time also grows with the length of the chains: 5,000 versions of a growing file took 1 second at a depth limit of 1,000, and 2 with no real limit.
+
+    stet build test/batches.stet -o tmp/batches && tmp/batches
 
 ### Replacements
 A replacement uses the same index, and builds it if no update has since the plan was made or loaded. After that, it takes time for the item's relatives and the items that are like it. In a plan of 100,000 drafts, one took under half a millisecond and had two writes, on average. Replacing a whole copy with 100,000 dependents took 0.8 seconds, and rewrote them all.

@@ -5,16 +5,24 @@ part of revision
 type Step { member: Size, choice: Choice? }
 type Move { steps: List<Step>, change: i128 }
 
+// A round looks at every mover, unless fewer than one in this many are likely to have a move. Those
+// are the ones that had a move in the round before, and the neighbors of any that moved.
+const narrow_share = 16
+
 // Makes the best moves first, until none of these members has one that lowers the sum. It rewrites
 // no more old members than the allowance.
 pub fn Revision.improve(edit self, movers: [Size], allowance: Size) {
   @allowance = allowance
 
+  neighbors = @neighbors_among(movers)
+  var watched = copy movers
+
   // This ends, since each move lowers the sum by a whole number.
   loop {
-    var hopeful = movers.filter_map(at => @best_move(at).map(move => (move.change, at)))
-    if hopeful.is_empty() { return }
+    var hopeful = watched.filter_map(at => @best_move(at).map(move => (move.change, at)))
+    if hopeful.is_empty() and watched.size == movers.size { return }
     hopeful.sort_by(((change, _)) => change)
+    var likely = Set.of(hopeful.map(((_, at)) => at))
 
     // One move can clear the way for a better one, so half of the allowance waits for the next
     // round.
@@ -23,10 +31,33 @@ pub fn Revision.improve(edit self, movers: [Size], allowance: Size) {
       // If an earlier move took most of the gain, this one is compared with the rest again.
       move = @best_move(at) else continue
       if move.change > expected / 2 { continue }
-      for step in move.steps { @take_step(step) }
+      for step in move.steps {
+        @take_step(step)
+        likely.extend(neighbors[step.member])
+      }
+
       if @rewrites(move.steps) > 0 and @allowance <= reserve { break }
     }
+
+    // Turning a long chain around takes a round for each link, so those rounds have to be cheap.
+    // Only one that looks at every mover can end the search.
+    is_narrow = 0 < likely.size < movers.size / narrow_share
+    watched = if is_narrow { likely.keys() } else { movers }
   }
+}
+
+// Lists, for each member, the movers that it has been measured against, in either direction.
+fn Revision.neighbors_among(self, movers: [Size]) -> List<List<Size>> {
+  is_mover = Set.of(movers)
+  var neighbors = List.filled(@members.size, List<Size>())
+  for at in movers {
+    for choice in @members[at].choices {
+      neighbors[choice.base].push(at)
+      if is_mover.has(choice.base) { neighbors[at].push(choice.base) }
+    }
+  }
+
+  neighbors
 }
 
 fn Revision.take_step(edit self, step: Step) {
