@@ -157,7 +157,8 @@ Where the proofs stop:
 - After an update, no new item's reads cost more than its delta saves, and nor do a counted item's if any allowance is left. The sum is no higher than with an allowance of 0, and then only new items are measured as targets.
 - A replacement makes the repairs that a removal would, and measures within its limits. The item's reads cost no more than its delta saves, and it's then found by its new sketch alone. If it's last in your order, it's stored just as if it had been removed and added again.
 - Updates, replacements and removals, in any order, give the same answers whether or not the plan is saved and loaded in between. A plan that was saved before there were updates can be updated.
-- A history that's taken in by updates stays near the size of a new plan, and an update or a replacement in a large plan is quick.
+- A history of edits in place that's taken in by updates stays near the size of a new plan. A file that only grows doesn't.
+- An update or a replacement in a large plan is quick.
 - Going through a family of lookalikes once, in your order, backwards or shuffled, takes at most 10 writes an item on average.
 - An allowance that isn't spent costs no time for the rest of a large family, and a batch of thousands of versions takes seconds under a high depth limit.
 - Sketches find related items, your order breaks ties, and a popular item is offered as a base to those that are like it.
@@ -171,7 +172,7 @@ On one core, sketching runs at about 1 GB a second. Planning a million items too
     stet build bench/main.stet -o tmp/bench && tmp/bench 1000 1000 100 10
 
 ### Updates
-These are the sizes of a history of 1,000 drafts of 100 blocks that was taken in by updates, as a multiple of the size of a new plan. At a depth limit of 10, a new plan takes 87,520 bytes, and one draft at a time takes 96,544.
+Updates stay near the size of a new plan for **a history of edits in place,** where the drafts are all about one size, and a delta is about as large forwards as backwards. These are the sizes of such a history, of 1,000 drafts of 100 blocks, as a multiple of the size of a new plan. At a depth limit of 10, a new plan takes 87,520 bytes, and one draft at a time takes 96,544.
 
 | How it was taken in | Allowance | Depth limit 2 | 10 | 50 |
 |-|-|-|-|-|
@@ -186,7 +187,18 @@ These are the sizes of a history of 1,000 drafts of 100 blocks that was taken in
 
     stet build bench/growth.stet -o tmp/growth && tmp/growth 1000 100 10
 
-**Planning afresh** wins back only about a tenth from a history that arrived in order, and measures and may rewrite every item. It pays when many items were popular as they arrived and there was no allowance to rewrite them later, or when they arrived out of order under a high depth limit. It also pays if the newest draft is always popular and the edits are tiny: with drafts of 2,000 blocks, that took 3.5 times the size of a new plan with an allowance of 1, and 2.3 times with 2. To find out, plan `plan.items()` again and compare `stored_size()` before you move anything.
+**A file that only grows,** such as a log, does much worse. Its cheapest deltas run from later versions to earlier ones, and an update can't know what comes later. These are the bytes for a log that starts with 3,200 and gains 40 in each version, with the default options. A delta takes 8 bytes, and whatever its target has gained since its base.
+
+| How it was taken in | 200 versions | 1,000 | 5,000 |
+|-|-|-|-|
+| A new plan | 15,032 | 60,504 | 253,464 |
+| One version at a time | 27,792 | 178,152 | 1,194,744 |
+| The same, with an allowance of 2 | 19,392 | 117,072 | 852,144 |
+| All in one update | 15,952 | 103,952 | 783,344 |
+
+    stet build bench/sizes.stet -o tmp/sizes && tmp/sizes
+
+**Planning afresh** measures and may rewrite every item, and wins back only about a tenth from a history of edits in place that arrived in order. It pays for a file that only grows, where it won back nearly four fifths of those 5,000 versions. It pays when many items were popular as they arrived and there was no allowance to rewrite them later, or when they arrived out of order under a high depth limit. It also pays if the newest draft is always popular and the edits are tiny: with drafts of 2,000 blocks, that took 3.5 times the size of a new plan with an allowance of 1, and 2.3 times with 2. To find out, plan `plan.items()` again and compare `stored_size()` before you move anything.
 
 The first update after planning or loading builds an index of the sketches, which took 0.6 seconds for 100,000 items and stays in memory, at over 1 KB an item. The first one with an allowance also sums up what hangs from each base. After that, an update takes time for the items involved and their ancestors, and for the descendants of any that it rewrites. Adding one draft to those 100,000 took about half a millisecond. A batch costs several times what `plan` does: 300,000 items took 53 seconds, against 10. Its time also grows with the length of the chains: 5,000 versions of a growing file took 1 second at a depth limit of 1,000, and 2 with no real limit.
 
