@@ -1,9 +1,32 @@
-// Prints the rows of README.md's table for a file that only grows.
+// Prints the rows of README.md's tables for few candidates, and for a file that only grows.
 import deltabase { Options }
+import random
+import ./histories { Corpus }
 import ./logs
 
 fn row(label: Str, sizes: [Int]) -> Text {
   "| {label} | {sizes.map(size => size.with_commas()).join(" | ")} |"
+}
+
+pub fn candidate_rows() -> List<Text> {
+  var rng = random.new(1), corpus = Corpus {}
+  corpus.add_history(1_000, 100, edit rng)
+  var planned = List<Int>(), grown = List<Int>()
+  for candidates in [1, 2, 3, 4, 6, 8] {
+    options = Options { candidates }
+    planned.push(
+      deltabase.plan(corpus.items, (a, b) => corpus.delta_size(a, b), options).stored_size()
+    )
+
+    var plan = deltabase.plan_measured([], [], options)
+    for item in corpus.items {
+      _ = plan.update([item], [], (a, b) => corpus.delta_size(a, b))
+    }
+
+    grown.push(plan.stored_size())
+  }
+
+  [row("A new plan", planned), row("One draft at a time", grown)]
 }
 
 fn grown_log(count: Size, batch: Size, allowance: Size) -> Int {
@@ -32,5 +55,9 @@ pub fn log_rows() -> List<Text> {
 }
 
 fn main() {
+  Console.print("1,000 drafts, with 1, 2, 3, 4, 6 and 8 candidates:")
+  for line in candidate_rows() { Console.print(line) }
+
+  Console.print("A log of 200, 1,000 and 5,000 versions:")
   for line in log_rows() { Console.print(line) }
 }
