@@ -64,7 +64,7 @@ demo/main.stet goes further: it stores real deltas, safely removes, takes in and
 |-|-|-|
 | `max_depth` | 10 | The most deltas that it may take to rebuild an item. |
 | `step_cost` | 100 | The bytes that you'd give up to spare one read from applying one delta. |
-| `candidates` | 8 | The most bases that are measured for one item. |
+| `candidates` | 8 | The most bases that are measured for one item. Below 4, a new plan can be several times as large: see [Fewer candidates](#fewer-candidates). |
 
 Give a popular item a count of `reads`, which is 0 by default. The planner looks for the lowest sum of `stored size + step_cost * reads * depth` over all items. If you know which items are related, list them in that order, since it breaks ties between sketches. Sketch content before you compress or encrypt it.
 
@@ -162,14 +162,29 @@ Where the proofs stop:
 - Going through a family of lookalikes once, in your order, backwards or shuffled, takes at most 10 writes an item on average.
 - An allowance that isn't spent costs no time for the rest of a large family, and a batch of thousands of versions takes seconds under a high depth limit.
 - Sketches find related items, your order breaks ties, and a popular item is offered as a base to those that are like it.
+- The sizes below for fewer candidates, and for a file that only grows, are what the benchmark measures.
 - A family of 100,000 lookalikes is planned, saved and repaired without taking quadratic time. Nor does it take that long to plan from measurements that pair one item with 150,000 others.
 
 ## Size and speed
-The best plan is NP-hard to find, so this one is an approximation. On made-up histories of 50 to 1,000 drafts, plans were from 1.0 to about 1.5 times the best possible size at depth limits of 10 and 50, and up to about 2.5 times at a limit of 2.
+**The sizes here assume the default of 8 `candidates`,** unless they say otherwise, and made-up histories in which each draft replaces one block of the one before.
+
+The best plan is NP-hard to find, so this one is an approximation. On such histories of 50 to 1,000 drafts, plans were from 1.0 to about 1.5 times the best possible size at depth limits of 10 and 50, and up to about 2.5 times at a limit of 2.
 
 On one core, sketching runs at about 1 GB a second. Planning a million items took 20 seconds, apart from measuring, and the benchmark needed 3 GB. Time also grows with the length of the chains, so a depth limit in the thousands is slower, and with no real limit it can be quadratic. So can measurements that are contrived to make each improvement wait for the one before. A removal takes time for the item's own ancestors and descendants, and not for the rest of the plan. To repeat that run:
 
     stet build bench/main.stet -o tmp/bench && tmp/bench 1000 1000 100 10
+
+### Fewer candidates
+A new plan needs some of each item's candidates for its neighbors, and some for the farther bases that keep chains short. With too few, it stores many more whole copies. These are the bytes for a history of 1,000 drafts of 100 blocks, at a depth limit of 10.
+
+| `candidates` | 1 | 2 | 3 | 4 | 6 | 8 |
+|-|-|-|-|-|-|-|
+| A new plan | 1,058,464 | 450,784 | 175,264 | 103,808 | 89,312 | 87,520 |
+| One draft at a time | 320,288 | 97,056 | 96,800 | 99,264 | 95,968 | 96,544 |
+
+    stet build bench/sizes.stet -o tmp/sizes && tmp/sizes
+
+**For a new plan, don't go below 4.** That takes a fifth more here, and took up to 2.3 times the size with drafts of 500 to 2,000 blocks, where 6 took at most about a fifth more. If measuring is slow, you can instead take a history in by updates, in order, which did well with as few as 2. Planning afresh with so few would then make it larger.
 
 ### Updates
 Updates stay near the size of a new plan for **a history of edits in place,** where the drafts are all about one size, and a delta is about as large forwards as backwards. These are the sizes of such a history, of 1,000 drafts of 100 blocks, as a multiple of the size of a new plan. At a depth limit of 10, a new plan takes 87,520 bytes, and one draft at a time takes 96,544.
@@ -198,7 +213,7 @@ Updates stay near the size of a new plan for **a history of edits in place,** wh
 
     stet build bench/sizes.stet -o tmp/sizes && tmp/sizes
 
-**Planning afresh** measures and may rewrite every item, and wins back only about a tenth from a history of edits in place that arrived in order. It pays for a file that only grows, where it won back nearly four fifths of those 5,000 versions. It pays when many items were popular as they arrived and there was no allowance to rewrite them later, or when they arrived out of order under a high depth limit. It also pays if the newest draft is always popular and the edits are tiny: with drafts of 2,000 blocks, that took 3.5 times the size of a new plan with an allowance of 1, and 2.3 times with 2. To find out, plan `plan.items()` again and compare `stored_size()` before you move anything.
+**Planning afresh** measures and may rewrite every item, and wins back only about a tenth from a history of edits in place that arrived in order. It pays for a file that only grows: for those 5,000 versions, it won back nearly four fifths. It pays when many items were popular as they arrived and there was no allowance to rewrite them later, or when they arrived out of order under a high depth limit. It also pays if the newest draft is always popular and the edits are tiny: with drafts of 2,000 blocks, that took 3.5 times the size of a new plan with an allowance of 1, and 2.3 times with 2. To find out, plan `plan.items()` again and compare `stored_size()` before you move anything.
 
 The first update after planning or loading builds an index of the sketches, which took 0.6 seconds for 100,000 items and stays in memory, at over 1 KB an item. The first one with an allowance also sums up what hangs from each base. After that, an update takes time for the items involved and their ancestors, and for the descendants of any that it rewrites. Adding one draft to those 100,000 took about half a millisecond. A batch costs several times what `plan` does: 300,000 items took 53 seconds, against 10. Its time also grows with the length of the chains: 5,000 versions of a growing file took 1 second at a depth limit of 1,000, and 2 with no real limit.
 
