@@ -20,3 +20,23 @@ test "so does a history whose newest draft is always whole, with an allowance of
   expect plan.get("999")?.depth == 0
   expect plan.stored_size() <= planned(corpus, Options {}).stored_size() * 3 / 2
 }
+
+test "no size in README.md's table of updates has risen by more than 5%" {
+  // The bytes behind each row, at each of the depth limits.
+  (way, sizes) = each(
+    (Way { batch: 1 }, [238_080, 96_544, 63_456]),
+    (Way { batch: 1, allowance: 2 }, [199_744, 94_304, 63_424]),
+    (Way { batch: 50 }, [197_472, 94_464, 63_424]),
+    (Way { batch: 1, is_shuffled: true }, [230_208, 100_480, 99_296]),
+    (Way { batch: 1, allowance: 2, is_shuffled: true }, [181_472, 89_120, 68_000]),
+    (Way { batch: 1, newest_reads: 100 }, [3_200_000, 3_200_000, 3_200_000]),
+    (Way { batch: 1, allowance: 1, newest_reads: 100 }, [269_280, 117_440, 67_872]),
+    (Way { batch: 1, allowance: 2, newest_reads: 100 }, [370_752, 134_080, 66_976]),
+  )
+
+  set_time_limit(120s)
+  corpus = history(1_000, 100, way)
+  for at, max_depth in [2, 10, 50] {
+    expect grown(corpus, Options { max_depth }, way).stored_size() * 100 <= sizes[at] * 105
+  }
+}
