@@ -35,8 +35,8 @@ None.
 16. A replaced item's dependents are repaired as in a removal, before its own write, and none moves
     back onto the new content. So replacing a much-used base isn't cheap.
 17. Removing or replacing each item of a family of lookalikes once, in my order, backwards or
-    shuffled, takes at most 10 writes an item on average, at any size of family. So does keeping only
-    the last ones. An order that always picks the most-used base may cost more.
+    shuffled, takes at most 10 writes an item on average, at any size of family. So does keeping
+    only the last ones. An order that always picks the most-used base may cost more.
 18. An allowance that isn't spent costs no time for the rest of the family, so adding twice as many
     lookalikes takes about twice as long.
 19. A batch of thousands of versions takes seconds, at any depth limit.

@@ -225,7 +225,7 @@ A replacement uses the same index, and builds it if no update has since the plan
     stet build test/replacements.stet -o tmp/replacements && tmp/replacements
 
 ### Going through lookalikes
-Items that look the same, such as identical tiles, mostly share one base, and all are rewritten when you remove or replace it. So in a large family the new base comes from the middle of your order, and needn't be the most popular item. Going through such a family once, in your order, backwards or shuffled, takes at most 10 writes an item on average, and usually under 3. So does keeping only the last ones. Replacing 4,000 identical tiles took 10,591 writes in order, 4,054 backwards and 6,779 shuffled.
+Items that look the same, such as identical tiles, mostly share one base, and all are rewritten when you remove or replace it. So in a large family the new base comes from the middle of your order, and needn't be the most popular item. Going through such a family once, in your order, backwards or shuffled, takes at most 10 writes an item on average, and usually 4 or fewer. So does keeping only the last ones. Replacing 4,000 identical tiles took 10,591 writes in order, 4,054 backwards and 6,779 shuffled.
 
 **The plan can't know what you'll take out next.** An order that always picks the most-used base, such as taking the first of `entries()` again after each call, rewrites the rest of the family each time. That's about n² / 2 writes for n items.
 
