@@ -2,29 +2,18 @@ import bytes
 import deltabase { Delta, Item, Measurement, Options, Plan, Sketch, Storage, Write }
 import random
 
+// A failure of the caller's own, for `measure` to fail with.
+pub data Offline {}
+
 // An item with no content, for tests that supply their own measurements.
 pub fn blank(name: Str, size: Size = 100, reads: Size = 0) -> Item {
   Item { name, size, sketch: Sketch.new(), reads }
 }
 
-// An item that looks just like every other one that's made here, so sketches can't choose among
-// them.
-pub fn lookalike(name: Str, size: Size = 1_000, reads: Size = 0) -> Item {
-  Item { name, size, sketch: Sketch.of("the same tile of open sea, over and over"), reads }
-}
+// Takes names such as "a b c".
+pub fn blanks(names: Str) -> List<Item> { names.words().map(name => blank(name)) }
 
 pub fn delta_from(base: Str, size: Size) -> Storage { :delta(Delta { base, size }) }
-
-// Each of the named items is a delta of 50 bytes from the one before it.
-pub fn line_of(names: [Str], options: Options = Options {}) -> Plan {
-  links = List.filled_by(names.size - 1, at => {
-    Measurement { base: names[at], target: names[at + 1], size: 50 }
-  })
-
-  plan = deltabase.plan_measured(names.map(name => lookalike(name)), links, options)
-  expect plan.get(names[names.size - 1])?.depth == names.size - 1
-  plan
-}
 
 pub fn whole(name: Str) -> Write { Write { name, storage: :whole } }
 

@@ -2,6 +2,7 @@
 import bytes
 import deltabase { Item, Measurement, Options, Plan, ReadCount, Storage, Update }
 import random
+import ./fixtures { lookalike }
 import ./helpers { Corpus, cost_of, expect_sound, reloaded, store_of, walk }
 
 type Sizes = Map<(Text, Text), Size>
@@ -229,7 +230,7 @@ test "a replacement takes any options, sizes and reads" (
   options: Options,
   numbers: [(Size, Size, Size); 6],
 ) {
-  items = List.filled_by(6, at => helpers.lookalike("{at}", numbers[at].0, numbers[at].1))
+  items = List.filled_by(6, at => lookalike("{at}", numbers[at].0, numbers[at].1))
   var plan = deltabase.plan(items, (base, target) => numbers[(base[0] + target[0]) % 6].2, options)
   for at, item in items {
     (size, reads, _) = numbers[5 - at]
@@ -246,7 +247,7 @@ test "an update takes any options, sizes, counts and allowance" (
   numbers: [(Size, Size, Size); 6],
   allowance: Size,
 ) {
-  items = List.filled_by(6, at => helpers.lookalike("{at}", numbers[at].0, numbers[at].1))
+  items = List.filled_by(6, at => lookalike("{at}", numbers[at].0, numbers[at].1))
   var plan = deltabase.plan_measured([], [], options)
   for at in 0..3 {
     counts = items[..2 * at].map(item => ReadCount { name: item.name, reads: numbers[at].1 })

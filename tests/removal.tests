@@ -1,31 +1,12 @@
-import deltabase { Item, Measurement, Options, Plan, Removal, Repair, Storage, plan_measured }
+import deltabase { Item, Measurement, Options, Plan, Removal, Repair, Storage }
 import random
+import ./fixtures { line_of, lookalike, lookalikes, star_of }
 import ./helpers {
-  Corpus, blank, delta, delta_from, expect_no_better_way, expect_sound, lookalike, store_of, walk,
+  Corpus, Offline, blanks, delta, delta_from, expect_no_better_way, expect_sound, store_of, walk,
   whole,
 }
 
-data Offline {}
-
-// Each item is a delta of 10 bytes from the one before it.
-fn line_of(items: [Item], options: Options = Options {}) -> Plan {
-  links = List.filled_by(items.size - 1, at => {
-    Measurement { base: items[at].name, target: items[at + 1].name, size: 10 }
-  })
-
-  plan = plan_measured(items, links, options)
-  expect plan.chain(items[items.size - 1].name) == items.map(item => item.name)
-  plan
-}
-
-fn line_of_four() -> Plan { line_of(["a", "b", "c", "d"].map(name => blank(name))) }
-
-// Each item is a delta of 10 bytes from the first one.
-fn star_of(items: [Item], options: Options = Options {}) -> Plan {
-  center = items[0].name[..]
-  links = items[1..].map(item => Measurement { base: center, target: item.name, size: 10 })
-  plan_measured(items, links, options)
-}
+fn line_of_four() -> Plan { line_of(blanks("a b c d"), 10) }
 
 test "a leaf needs no repairs and no measuring" {
   var plan = line_of_four()
@@ -65,14 +46,14 @@ test "an orphan moves nearer to a whole copy as it, or its dependent, gets more 
   })
 
   // One step up takes 50 more bytes, and the next takes 150.
-  var plan = line_of(items, Options { step_cost: 2 })
+  var plan = line_of(items, 10, Options { step_cost: 2 })
   _ = plan.remove("c", (base, _) => if base == "b" { 9_800 } else { 9_850 })
   expect plan.chain("d")?.join(" ") == chain
 }
 
 test "an orphan may move to any of the removed item's ancestors" {
   best = each("a", "b", "c", "d")
-  var plan = line_of(["a", "b", "c", "d", "e", "f"].map(name => lookalike(name)))
+  var plan = line_of(lookalikes("a b c d e f"), 10)
   removal = plan.remove("e", (base, _) => if base == best { 5 } else { 50 })
   expect removal.repairs == [Repair { name: "f", storage: delta_from(best, 5) }]
 }
@@ -80,22 +61,20 @@ test "an orphan may move to any of the removed item's ancestors" {
 test "a popular orphan is offered to all the others, and takes the whole copy's place" {
   popular = each(1, 20, 39)
   items = List.filled_by(40, at => lookalike("{at}", reads: if at == popular { 1 } else { 0 }))
-  var plan = star_of(items, Options { max_depth: 1, candidates: 2 })
+  var plan = star_of(items, 10, Options { max_depth: 1, candidates: 2 })
   _ = plan.remove("0", (_, _) => 10)
   expect plan.entries().filter(entry => entry.depth == 0).map(entry => entry.name) == ["{popular}"]
 }
 
 test "in a small family, the most popular orphan becomes the new base" {
   items = ["a", "b", "c", "d"].map(name => lookalike(name, reads: if name == "c" { 5 } else { 0 }))
-  links = items[1..].map(item => Measurement { base: "a", target: item.name, size: 50 })
-  var plan = plan_measured(items, links)
+  var plan = star_of(items, 50)
   expect plan.remove("a", (_, _) => 50)
     == Removal { repairs: [whole("c"), delta("b", 50, "c"), delta("d", 50, "c")], freed: 50 }
 }
 
 test "among orphans that look the same, the caller's order decides which are measured" {
-  names = ["center", "e", "a", "d", "b", "c"]
-  var plan = star_of(names.map(name => lookalike(name)), Options { candidates: 1 })
+  var plan = star_of(lookalikes("center e a d b c"), 10, Options { candidates: 1 })
 
   // This reorders the plan's own records of the items that remain.
   _ = plan.remove("a", (_, _) => 10)
@@ -111,7 +90,7 @@ test "among orphans that look the same, the caller's order decides which are mea
 
 test "the removed item's own base is measured, however unlike it looks, unless candidates is 0" {
   candidates = each(0, 1, 2, 8)
-  var plan = line_of(["a", "b", "c", "d"].map(name => blank(name)), Options { candidates })
+  var plan = line_of(blanks("a b c d"), 10, Options { candidates })
   var asked = List<Text>()
   _ = plan.remove("c", (base, target) => {
     asked.push("{base} to {target}")
@@ -123,15 +102,15 @@ test "the removed item's own base is measured, however unlike it looks, unless c
 
 test "a removal changes nothing if measuring fails partway" {
   fails_at = each(0..6)
-  items = ["a", "b", "c", "d"].map(name => lookalike(name))
-  var plan = star_of(items), calls = 0
+  items = lookalikes("a b c d")
+  var plan = star_of(items, 10), calls = 0
   expect plan.remove("a", (_, _) => {
     if calls == fails_at { fail Offline {} }
     calls += 1
     10
   }) fails Offline {}
 
-  expect plan.entries() == star_of(items).entries() and plan.items() == items
+  expect plan.entries() == star_of(items, 10).entries() and plan.items() == items
 }
 
 test "a removal that fails changes nothing" {

@@ -2,7 +2,8 @@ import bytes
 import deltabase { Measurement, Options, Plan, Sketch }
 import random
 import xxh
-import ./helpers { Corpus, blank, lookalike, reloaded }
+import ./fixtures { lookalike, tree_of }
+import ./helpers { Corpus, blanks, reloaded }
 
 fn planned(corpus: Corpus, options: Options) -> Plan {
   deltabase.plan(corpus.items, (a, b) => corpus.delta_size(a, b), options)
@@ -59,12 +60,7 @@ test "any plan answers just as its saved copy does, through any removals" (
 }
 
 test "saving a plan doesn't change the order of its repairs" {
-  links = [("r", "x"), ("r", "y"), ("x", "p"), ("y", "q")]
-  var kept = deltabase.plan_measured(
-    ["r", "x", "y", "q", "p"].map(name => blank(name)),
-    links.map(((base, target)) => Measurement { base, target, size: 10 }),
-  )
-
+  var kept = tree_of(blanks("r x y q p"), "rx ry xp yq", 10)
   var saved = reloaded(kept)
   expect saved.remove("r", (_, _) => 10) == kept.remove("r", (_, _) => 10)
 }

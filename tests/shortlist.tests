@@ -1,12 +1,9 @@
 import deltabase { Item, Measurement, Options, Pair, Sketch, Storage }
 import random
+import ./fixtures { lookalikes, numbered_lookalikes }
 import ./helpers {
-  Corpus, blank, block_size, delta_from, expect_no_better_way, expect_sound, lookalike,
+  Corpus, Offline, blank, block_size, delta_from, expect_no_better_way, expect_sound,
 }
-
-data Offline {}
-
-fn copies(count: Size) -> List<Item> { List.filled_by(count, index => lookalike("{index}")) }
 
 fn item_of(name: Str, content: [u8], reads: Size = 0) -> Item {
   Item { name, size: content.size, sketch: Sketch.of(content), reads }
@@ -53,7 +50,7 @@ test "plan measures the shortlist and nothing else, within the limit for each it
 }
 
 test "among items that look the same, the nearest in the caller's list come first" {
-  items = copies(100)
+  items = numbered_lookalikes(100)
   single = deltabase.shortlist(items, Options { candidates: 1 })
   several = deltabase.shortlist(items, Options { candidates: 8 })
   for at in 2..98 {
@@ -84,7 +81,7 @@ test "items that share rare content find each other in a crowd that shares a tem
 }
 
 test "the most popular item is on the shortlist of each one that's like it, however far away" {
-  var items = copies(100)
+  var items = numbered_lookalikes(100)
   popular = each(0, 37, 99)
   items[popular].reads = 2
   items[60].reads = 1
@@ -102,7 +99,7 @@ test "a popular item takes no place on the shortlist of one that's barely like i
 }
 
 test "if steps cost nothing, reads make no difference to the shortlist" {
-  plain = copies(30)
+  plain = numbered_lookalikes(30)
   var items = copy plain
   items[7].reads = 1_000
   options = Options { step_cost: 0 }
@@ -138,25 +135,25 @@ test "a popular draft is at most one step from a whole copy" {
 }
 
 test "many copies of one item share a single whole copy" {
-  plan = deltabase.plan(copies(500), (_, _) => 3, Options { max_depth: each(1, 10) })
+  plan = deltabase.plan(numbered_lookalikes(500), (_, _) => 3, Options { max_depth: each(1, 10) })
   expect plan.stored_size() == 1_000 + 499 * 3
 }
 
 test "nothing is measured if no delta could be used" {
-  expect deltabase.shortlist(copies(3), Options { max_depth: 0 }).is_empty()
+  expect deltabase.shortlist(numbered_lookalikes(3), Options { max_depth: 0 }).is_empty()
   expect deltabase.shortlist([blank("a", 0), blank("b", 0)]).is_empty()
 }
 
 test "with no real limit on candidates, every similar pair is measured" {
-  expect deltabase.shortlist(copies(20), Options { candidates: 1 << 56 }).size == 20 * 19
+  expect deltabase.shortlist(numbered_lookalikes(20), Options { candidates: 1 << 56 }).size
+    == 20 * 19
 }
 
 test "a bad list is refused before anything is measured" {
-  expect deltabase.plan(copies(2) + copies(1), (_, _) => panic("measured")) fails :duplicate_name(
-    "0"
-  )
+  items = lookalikes("0 1 0")
+  expect deltabase.plan(items, (_, _) => panic("measured")) fails :duplicate_name("0")
 }
 
 test "the caller's own failure passes through" {
-  expect deltabase.plan(copies(2), (_, _) => fail Offline {}) fails Offline {}
+  expect deltabase.plan(numbered_lookalikes(2), (_, _) => fail Offline {}) fails Offline {}
 }

@@ -1,13 +1,12 @@
 import bytes
-import deltabase { Item, Measurement, Options, Problem, ReadCount, Update, Write }
-import ./helpers { Corpus, blank, delta, line_of, listed, lookalike, reloaded, whole }
-
-data Offline {}
+import deltabase { Item, Options, Problem, ReadCount, Update, Write }
+import ./fixtures { line_of, lookalike, lookalikes, star_of, tree_of }
+import ./helpers { Corpus, Offline, blank, delta, listed, reloaded, whole }
 
 fn count(name: Str, reads: Size) -> ReadCount { ReadCount { name, reads } }
 
 test "a new item is a delta from an old one, and an empty update does nothing" {
-  var plan = line_of(["a"]), asked = List<Text>()
+  var plan = line_of(lookalikes("a"), 50), asked = List<Text>()
   update = plan.update([lookalike("b")], [], (base, target) => {
     asked.push("{base} to {target}")
     listed("ab50", base, target)
@@ -20,13 +19,13 @@ test "a new item is a delta from an old one, and an empty update does nothing" {
 test "a new item is whole if its reads would cost more than its delta saves" {
   (reads, write, change) =
     each((9, delta("b", 50, "a"), 50), (10, whole("b"), 1_000), (100, whole("b"), 1_000))
-  var plan = line_of(["a"])
+  var plan = line_of(lookalikes("a"), 50)
   expect plan.update([lookalike("b", reads: reads)], [], (a, b) => listed("ab50 ba60", a, b))
     == Update { writes: [write], change }
 }
 
 test "a new item passes over a base that's at the depth limit" {
-  var plan = line_of(["a", "b", "c"], Options { max_depth: 2 })
+  var plan = line_of(lookalikes("a b c"), 50, Options { max_depth: 2 })
   expect plan.update([lookalike("d")], [], (a, b) => listed("cd10 bd60", a, b))
     == Update { writes: [delta("d", 60, "b")], change: 60 }
 }
@@ -41,7 +40,7 @@ test "a new item may be a delta from one that's listed after it" {
 
 test "a batch of growing drafts hangs from the newest" {
   var plan = deltabase.plan_measured([], [])
-  items = ["a", "b", "c", "d"].map(name => lookalike(name))
+  items = lookalikes("a b c d")
   _ = plan.update(items, [], (a, b) => listed("ab90 bc90 cd90 dc10 cb10 ba10", a, b))
   expect plan.chain("a") == ["d", "c", "b", "a"]
 }
@@ -49,14 +48,14 @@ test "a batch of growing drafts hangs from the newest" {
 test "the newest draft can be whole, with the one before a delta from it" {
   // With few reads or none, b only becomes whole because a can then be a delta.
   (reads, ab) = each((100, 50), (5, 50), (0, 70))
-  var plan = line_of(["a"])
+  var plan = line_of(lookalikes("a"), 50)
   items = [lookalike("b", reads: reads)]
   expect plan.update(items, [], (a, b) => listed("ab{ab} ba60", a, b), allowance: 1)
     == Update { writes: [whole("b"), delta("a", 60, "b")], change: 60 }
 }
 
 test "a dependent moves first, so that its base can follow within the depth limit" {
-  var plan = line_of(["a", "b"], Options { max_depth: 1 })
+  var plan = line_of(lookalikes("a b"), 50, Options { max_depth: 1 })
   writes: List<Write> = [whole("n"), delta("b", 20, "n"), delta("a", 10, "n")]
   (allowance, change) = each((1, 970), (2, -20))
   items = [lookalike("n", reads: 100)]
@@ -65,7 +64,7 @@ test "a dependent moves first, so that its base can follow within the depth limi
 }
 
 test "a dependent takes a larger delta, if that lets its base save more" {
-  var plan = line_of(["a", "b"], Options { max_depth: 1 })
+  var plan = line_of(lookalikes("a b"), 50, Options { max_depth: 1 })
   (allowance, writes) = each((1, 1), (2, 3))
   items = [lookalike("n", reads: 100)]
   expect plan.update(items, [], (a, b) => listed("na10 nb60", a, b), allowance).writes
@@ -74,8 +73,7 @@ test "a dependent takes a larger delta, if that lets its base save more" {
 
 test "the allowance goes to the item whose reads cost most" {
   (first, second) = each(("b", "c"), ("c", "b"))
-  links = ["b", "c"].map(target => Measurement { base: "a", target, size: 50 })
-  var plan = deltabase.plan_measured(["a", "b", "c"].map(name => lookalike(name)), links)
+  var plan = star_of(lookalikes("a b c"), 50)
   counts = ["b", "c"].map(name => count(name, if name == first { 5_000 } else { 100 }))
   expect plan.update([], counts, (_, _) => 1_000, 1).writes == [whole(first)]
   expect plan.update([], counts, (_, _) => 1_000, 1).writes == [whole(second)]
@@ -83,20 +81,20 @@ test "the allowance goes to the item whose reads cost most" {
 
 test "an item that becomes popular moves up, and one that no longer is becomes a delta" {
   sizes = "ad60 cd50"
-  var plan = line_of(["a", "b", "c", "d"])
+  var plan = line_of(lookalikes("a b c d"), 50)
   for (reads, write) in [(1, delta("d", 60, "a")), (100, whole("d")), (0, delta("d", 50, "c"))] {
     expect plan.update([], [count("d", reads)], (a, b) => listed(sizes, a, b), 1).writes == [write]
   }
 }
 
 test "a new item can use an old one that the same update makes whole" {
-  var plan = line_of(["a", "b"], Options { max_depth: 1 })
+  var plan = line_of(lookalikes("a b"), 50, Options { max_depth: 1 })
   update = plan.update([lookalike("c")], [count("b", 100)], (a, b) => listed("bc10", a, b), 1)
   expect update == Update { writes: [whole("b"), delta("c", 10, "b")], change: 960 }
 }
 
 test "an allowance alone does nothing" {
-  var plan = line_of(["a", "b"])
+  var plan = line_of(lookalikes("a b"), 50)
   expect plan.update([], [], (_, _) => panic("measured"), 9) == Update { writes: [], change: 0 }
 }
 
@@ -114,26 +112,26 @@ test "a new item finds its base anywhere in the plan" {
 }
 
 test "a pair may be declined with the largest size" {
-  var plan = line_of(["a", "b", "c"])
+  var plan = line_of(lookalikes("a b c"), 50)
   expect plan.update([lookalike("d")], [], (_, _) => 1 << 56).writes == [whole("d")]
 }
 
 test "nothing is measured if the depth limit or candidates is 0" {
-  var plan = line_of(["a"], each(Options { max_depth: 0 }, Options { candidates: 0 }))
+  var plan = line_of(lookalikes("a"), 50, each(Options { max_depth: 0 }, Options { candidates: 0 }))
   expect plan.update([lookalike("b"), lookalike("c")], [], (_, _) => panic("measured")).writes
     == [whole("b"), whole("c")]
 }
 
 test "an update changes nothing if measuring fails partway" {
   fails_at = each(0..6)
-  var plan = line_of(["a", "b"]), calls = 0
-  expect plan.update(["c", "d", "e"].map(name => lookalike(name)), [count("a", 7)], (_, _) => {
+  var plan = line_of(lookalikes("a b"), 50), calls = 0
+  expect plan.update(lookalikes("c d e"), [count("a", 7)], (_, _) => {
     if calls == fails_at { fail Offline {} }
     calls += 1
     10
   }) fails Offline {}
 
-  expect bytes.encode(plan) == bytes.encode(line_of(["a", "b"]))
+  expect bytes.encode(plan) == bytes.encode(line_of(lookalikes("a b"), 50))
 
   // A removed item's name may be used again.
   _ = plan.remove("b", (_, _) => panic("measured"))
@@ -142,7 +140,7 @@ test "an update changes nothing if measuring fails partway" {
 }
 
 test "new items follow the old ones, whatever has been removed or saved" {
-  var plan = line_of(["c", "b", "z"])
+  var plan = line_of(lookalikes("c b z"), 50)
   _ = plan.update([blank("y")], [], (_, _) => panic("measured"))
   for name in ["c", "y"] { _ = plan.remove(name, (_, _) => 50) }
 
@@ -156,7 +154,7 @@ test "new items follow the old ones, whatever has been removed or saved" {
 }
 
 test "a count is always recorded, and the same count is acted on once there's an allowance" {
-  var plan = line_of(["a", "b", "c"], Options { max_depth: 2 })
+  var plan = line_of(lookalikes("a b c"), 50, Options { max_depth: 2 })
   expect plan.update([], [count("c", 100)], (_, _) => panic("measured"))
     == Update { writes: [], change: 0 }
   expect plan.items().map(item => item.reads) == [0, 0, 100]
@@ -167,13 +165,7 @@ test "a count is always recorded, and the same count is acted on once there's an
 }
 
 test "a removal leaves room for a descendant whose reads have outgrown its delta" {
-  links = [("r", "x"), ("r", "y"), ("r", "z"), ("x", "p")]
-  var plan = deltabase.plan_measured(
-    ["r", "x", "y", "z", "p"].map(name => lookalike(name)),
-    links.map(((base, target)) => Measurement { base, target, size: 50 }),
-    Options { max_depth: 2 },
-  )
-
+  var plan = tree_of(lookalikes("r x y z p"), "rx ry rz xp", 50, Options { max_depth: 2 })
   _ = plan.update([], [count("p", 100)], (_, _) => panic("measured"))
   _ = plan.remove("r", (a, b) => listed("zy10 yx10", a, b))
   expect plan.chain("p") == ["x", "p"] and plan.chain("y") == ["z", "y"]
@@ -188,12 +180,12 @@ test "an update that's refused changes nothing" {
     ("c", "a b a", Problem.duplicate_count("a")),
   )
 
-  var plan = line_of(["a", "b"])
-  items = names.words().map(name => lookalike(name))
+  var plan = line_of(lookalikes("a b"), 50)
+  items = lookalikes(names)
   counts = counted.words().map(name => count(name, 7))
   var found: Problem? = none
   _ = plan.update(items, counts, (_, _) => panic("measured")) catch e { found = e }
-  expect found == problem and bytes.encode(plan) == bytes.encode(line_of(["a", "b"]))
+  expect found == problem and bytes.encode(plan) == bytes.encode(line_of(lookalikes("a b"), 50))
 }
 
 test "old and new sizes may add up to what an Int holds, and no more" {
