@@ -1,9 +1,9 @@
-import deltabase { Item, Measurement, Options, Plan, Removal, Repair, Storage }
+import deltabase { Item, Measurement, Options, Plan, ReadCount, Removal, Repair, Storage, Update }
 import random
-import ./fixtures { line_of, lookalike, lookalikes, star_of }
+import ./fixtures { line_of, lookalike, lookalikes, numbered_lookalikes, star_of }
 import ./helpers {
-  Corpus, Offline, blanks, delta, delta_from, expect_no_better_way, expect_sound, store_of, walk,
-  whole,
+  Corpus, Offline, blanks, delta, delta_from, expect_no_better_way, expect_sound, listed, store_of,
+  walk, whole,
 }
 
 fn line_of_four() -> Plan { line_of(blanks("a b c d"), 10) }
@@ -71,6 +71,44 @@ test "in a small family, the most popular orphan becomes the new base" {
   var plan = star_of(items, 50)
   expect plan.remove("a", (_, _) => 50)
     == Removal { repairs: [whole("c"), delta("b", 50, "c"), delta("d", 50, "c")], freed: 50 }
+}
+
+test "with more than 8 orphans, the new base comes from the middle third" {
+  (orphans, base) = each((8, "8"), (9, "6"))
+  items = numbered_lookalikes(1 + orphans)
+  var plan = star_of(items, 50)
+  others = items[1..].filter(item => item.name != base).map(item => delta(item.name, 50, base))
+  expect plan.remove("0", (_, _) => 50) == Removal { repairs: [whole(base)] + others, freed: 50 }
+}
+
+test "each of many orphans is measured against half of them, or 8 if that's more" {
+  (orphans, bases) = each((40, 20), (9, 8))
+  items = numbered_lookalikes(1 + orphans)
+  var plan = star_of(items, 50, Options { candidates: 100 }), targets = List<Text>()
+  _ = plan.remove("0", (_, target) => {
+    targets.push(target)
+    50
+  })
+
+  expect targets.size == orphans * bases
+  for orphan in items[1..] { expect targets.count(name => name == orphan.name) == bases }
+}
+
+test "a removal can leave a popular item too deep, and giving its count again mends that" {
+  links = [("r", "x", 10), ("r", "y", 10), ("r", "z", 10), ("y", "p", 50)]
+  var plan = deltabase.plan_measured(
+    lookalikes("r x y z") + [lookalike("p", reads: 4)],
+    links.map(((base, target, size)) => Measurement { base, target, size }),
+  )
+
+  sizes = "xz10 zy10"
+  expect plan.remove("r", (a, b) => listed(sizes, a, b))
+    == Removal { repairs: [whole("x"), delta("z", 10, "x"), delta("y", 10, "z")], freed: 10 }
+
+  // Its reads now cost 1,200, and its delta saves 950.
+  expect plan.get("p")?.depth == 3
+  expect plan.update([], [ReadCount { name: "p", reads: 4 }], (a, b) => listed(sizes, a, b), 1)
+    == Update { writes: [whole("p")], change: 950 }
 }
 
 test "among orphans that look the same, the caller's order decides which are measured" {

@@ -2,7 +2,7 @@ import bytes
 import deltabase { Measurement, Options, Plan, Sketch }
 import random
 import xxh
-import ./fixtures { lookalike, tree_of }
+import ./fixtures { line_of, lookalike, lookalikes, tree_of }
 import ./helpers { Corpus, blanks, reloaded }
 
 fn planned(corpus: Corpus, options: Options) -> Plan {
@@ -78,6 +78,13 @@ test "planning again from a saved plan's items still favors the popular one" {
   saved = reloaded(deltabase.plan(items, (_, _) => 10))
   again = deltabase.plan(saved.items() + [lookalike("d")], (_, _) => 10, saved.options)
   expect again.entries().filter(entry => entry.depth == 0).map(entry => entry.name) == [popular]
+}
+
+test "a saved plan that's cut short, or has a byte added, is refused" {
+  saved = bytes.encode(line_of(lookalikes("a b c"), 50))
+  expect bytes.try_decode<Plan>(saved) is not none
+  for size in 0..saved.size { expect bytes.try_decode<Plan>(saved[..size]) is none }
+  expect bytes.try_decode<Plan>(saved + [0]) is none
 }
 
 // The release before updates wrote this. It had z, c, b and a, with c a delta from b and b one from

@@ -71,6 +71,26 @@ test "a dependent takes a larger delta, if that lets its base save more" {
     == [whole("n"), delta("b", 60, "n"), delta("a", 10, "n")][..writes]
 }
 
+test "an old whole copy prefers an old base to a popular new one, by a quarter of its size" {
+  (oa, update) = each(
+    (259, Update { writes: [delta("a", 259, "o"), whole("n")], change: 259 }),
+    (261, Update { writes: [whole("n"), delta("a", 10, "n")], change: 10 }),
+  )
+
+  var plan = deltabase.plan_measured(lookalikes("o a"), [])
+  items = [lookalike("n", reads: 100)]
+  expect plan.update(items, [count("a", 0)], (a, b) => listed("na10 oa{oa}", a, b), 1) == update
+}
+
+test "dependents make way in the order of the items, and not of the counts" {
+  var plan = tree_of(lookalikes("o a b c"), "ab ac", 50, Options { max_depth: 1 })
+  if each(false, true) { plan = reloaded(plan) }
+  counts = ["c", "b", "a"].map(name => count(name, 0))
+  writes: List<Write> = [delta("b", 60, "o"), delta("c", 60, "o"), delta("a", 10, "o")]
+  expect plan.update([], counts, (a, b) => listed("oa10 ob60 oc60", a, b), 3)
+    == Update { writes, change: -970 }
+}
+
 test "the allowance goes to the item whose reads cost most" {
   (first, second) = each(("b", "c"), ("c", "b"))
   var plan = star_of(lookalikes("a b c"), 50)
@@ -137,6 +157,29 @@ test "an update changes nothing if measuring fails partway" {
   _ = plan.remove("b", (_, _) => panic("measured"))
   expect plan.update([lookalike("b")], [], (a, b) => listed("ab30", a, b))
     == Update { writes: [delta("b", 30, "a")], change: 30 }
+}
+
+test "an update with an allowance can be made again, whichever measurement failed" {
+  fails_at = each(0..4)
+  var plan = line_of(lookalikes("a b"), 50, Options { max_depth: 1 }), calls = 0
+  items = [lookalike("n", reads: 100)]
+  expect plan.update(items, [], (a, b) => {
+    if calls == fails_at { fail Offline {} }
+    calls += 1
+    listed("na10 nb20", a, b)
+  }, 2) fails Offline {}
+
+  expect plan.stored_size() == 1_050
+
+  calls = 0
+  update = plan.update(items, [], (a, b) => {
+    calls += 1
+    listed("na10 nb20", a, b)
+  }, 2)
+
+  expect calls == 4
+  expect update
+    == Update { writes: [whole("n"), delta("b", 20, "n"), delta("a", 10, "n")], change: -20 }
 }
 
 test "new items follow the old ones, whatever has been removed or saved" {
