@@ -8,7 +8,6 @@ import ./src/forest { Forest, Node }
 import ./src/index { Index }
 import ./src/options as settings
 import ./src/planning
-import ./src/proposal
 import ./src/removal
 import ./src/replacing
 import ./src/sketch
@@ -217,7 +216,7 @@ pub fn Plan.update<E>(
   edit lookup = @index else panic("it was just built")
   if allowance > 0 { @branches.start(@forest, @options) }
   first_position = if lookup.last() is some(last) { @forest.nodes[last].position + 1 } else { 0 }
-  request = proposal.Request { items, first_position, counts, allowance, repairs: [] }
+  request = updating.Request { items, first_position, counts, allowance }
   writes = updating.find_writes(@forest, lookup, @branches, @options, request, measure)
 
   size_before = @forest.stored_size

@@ -11,9 +11,7 @@ const narrow_share = 16
 
 // Makes the best moves first, until none of these members has one that lowers the sum. It rewrites
 // no more old members than the allowance.
-pub fn Revision.improve(edit self, movers: [Size], allowance: Size) {
-  @allowance = allowance
-
+pub fn Revision.improve(edit self, movers: [Size]) {
   neighbors = @neighbors_among(movers)
   var watched = copy movers
 
@@ -179,7 +177,11 @@ fn Revision.has_room(self, step: Step, depth: Int, earlier: [Step]) -> Bool {
   var waiting: List<(Size, Int)> = [(step.member, depth)]
   while waiting.pop() is some((at, new_depth)) {
     name = @members[at].item.name
-    if not @branches.have_room(name, new_depth, below => @by_name.has(below)) { return false }
+    if @branches is some(branches)
+        and not branches.have_room(name, new_depth, below => @by_name.has(below)) {
+      return false
+    }
+
     for below in @members[at].dependents {
       if gone.has(below) { continue }
       if new_depth >= @deepest(below, @members[below].stored_size()) { return false }

@@ -1,110 +1,105 @@
-// Chooses which pairs an update measures, and proposes its writes. `updating` checks both, or
-// `replacing` does if the one new item is taking an old one's place.
+// Chooses which pairs to measure, and proposes writes. It has two jobs. An update or a replacement
+// places its new items, and an update that has an allowance then spends it.
 import ./branches { Branches }
-import ./forest { Forest, Item, ReadCount, Repair }
+import ./forest { ReadCount, Repair }
 import ./index { Index }
-import ./options { Options }
 import ./revision { Revision }
 import ./search { Choice }
-
-// An update that has passed `updating.check`. The new items take the positions from
-// `first_position` on.
-pub data Request {
-  items: [Item],
-  first_position: Size,
-  counts: [ReadCount],
-  allowance: Size,
-  // For a replacement, the repairs that will have moved all of the item's dependents off it.
-  repairs: [Repair],
-}
 
 // A member that might be a good base for another.
 type Offer { base: Size, target: Size }
 
-pub fn propose_writes<E>(
-  forest: Forest,
-  index: Index,
-  branches: Branches,
-  options: Options,
-  request: Request,
-  measure: fn(Str, Str) -> Size fails E,
-) -> List<Repair> fails E {
-  var revision = Revision.new(forest, branches, request.items, request.first_position, options)
-  for repair in request.repairs { revision.assume(repair) }
-  if options.max_depth == 0 { return revision.finish() }
+pub type Proposal {
+  revision: Revision,
+  // The old items, and the new ones that have been placed.
+  index: read Index,
+  placed: Index = Index.new(),
+  // Those with old targets wait for an allowance.
+  offers: List<Offer> = [],
+}
+
+pub fn Proposal.new(take revision: Revision, index: Index) -> Proposal {
+  Proposal { revision, index }
+}
+
+// Chooses how to store each new item. It measures no old item as a target, and moves none.
+pub fn Proposal.place_new_items<E>(edit self, measure: fn(Str, Str) -> Size fails E) fails E {
+  if @revision.options.max_depth == 0 { return }
+  (candidates, count) = (@revision.options.candidates, @revision.new_count)
 
   // Each item is placed much as it would be in a call of its own, after the ones before it.
-  var placed = Index.new(), offers = List<Offer>()
-  for at, item in request.items {
-    matches = find_matches(edit revision, at, index, placed, edit offers)
+  for at in 0..count {
+    matches = @find_matches(at)
 
     // A few places are kept for the items that follow.
-    kept = if at < request.items.size - 1 { options.candidates / 4 } else { 0 }
-    measure_bases(edit revision, at, matches, options.candidates - kept, measure)
-    revision.place(at)
-    placed.add(item)
+    kept = if at < count - 1 { candidates / 4 } else { 0 }
+    measure_bases(edit @revision, at, matches, candidates - kept, measure)
+    @revision.place(at)
+    @placed.add(@revision.members[at].item)
   }
 
-  for offer in best_first(revision, offers.filter(offer => revision.is_new(offer.target))) {
-    measure_pair(edit revision, offer.base, offer.target, options.candidates, measure)
+  for offer in best_first(@revision, @offers.filter(offer => @revision.is_new(offer.target))) {
+    measure_pair(edit @revision, offer.base, offer.target, candidates, measure)
   }
 
-  movers: List<Size> = List.filled_by(request.items.size, at => at)
-  revision.improve(movers, 0)
+  @revision.improve(@revision.new_members())
+}
 
-  // Nothing above depends on the allowance, and all that follows only lowers the sum.
-  if request.allowance == 0 { return revision.finish() }
+// Rewrites old items that are near the new and counted ones. It starts from where the new items
+// were placed, and only lowers the sum, so an allowance never does worse than none.
+pub fn Proposal.spend_allowance<E>(
+  edit self,
+  allowance: Size,
+  counts: [ReadCount],
+  branches: Branches,
+  measure: fn(Str, Str) -> Size fails E,
+) fails E {
+  from branches
+
+  if @revision.options.max_depth == 0 { return }
+  candidates = @revision.options.candidates
+  @revision.allow_rewrites(allowance, branches)
 
   var counted = Map<Size, List<Size>>()
-  for count in request.counts {
-    at = revision.load(count.name)
-    revision.set_reads(at, count.reads)
-    counted[at] = find_matches(edit revision, at, index, placed, edit offers)
+  for count in counts {
+    at = @revision.load(count.name)
+    @revision.set_reads(at, count.reads)
+    counted[at] = @find_matches(at)
   }
 
   // Offers get only half of a target's places, so that they're spread over more targets.
-  var budget = i128(options.candidates) * request.allowance, targets = Set.of(counted.keys())
-  for offer in best_first(revision, offers.filter(offer => not revision.is_new(offer.target))) {
+  var budget = i128(candidates) * allowance, targets = Set.of(counted.keys())
+  for offer in best_first(@revision, @offers.filter(offer => not @revision.is_new(offer.target))) {
     if budget == 0 { break }
-    if measure_pair(
-      edit revision,
-      offer.base,
-      offer.target,
-      options.candidates.ceil_div(2),
-      measure,
-    ) {
+    if measure_pair(edit @revision, offer.base, offer.target, candidates.ceil_div(2), measure) {
       budget -= 1
       targets.add(offer.target)
     }
   }
 
   for at, matches in counted {
-    measure_bases(edit revision, at, matches, options.candidates, measure)
+    measure_bases(edit @revision, at, matches, candidates, measure)
   }
 
   // Becoming whole lowers the sum for any item whose reads cost more than its delta saves. So if
   // there's some allowance left after this, no counted item is like that.
-  revision.improve(movers + targets.keys(), request.allowance)
-  revision.finish()
+  @revision.improve(@revision.new_members() + targets.keys())
 }
+
+// Returns the writes, in order.
+pub fn Proposal.finish(edit self) -> List<Repair> { @revision.finish() }
 
 // Returns the old and new members that are most like this one, closest first. It's offered as a
 // base to each of them, and to the whole copy that the closest depends on.
-fn find_matches(
-  edit revision: Revision,
-  at: Size,
-  index: Index,
-  placed: Index,
-  edit offers: List<Offer>,
-) -> List<Size> {
-  (item, reach) = (revision.members[at].item, revision.options.candidates)
-  found =
-    (index.related(item, reach) + placed.related(item, reach)).map(name => revision.load(name))
+fn Proposal.find_matches(edit self, at: Size) -> List<Size> {
+  (item, reach) = (@revision.members[at].item, @revision.options.candidates)
+  names = @index.related(item, reach) + @placed.related(item, reach)
+  found = names.map(name => @revision.load(name))
   var ranked = found.map(each => {
-    other = revision.members[each]
+    other = @revision.members[each]
 
     // Sketches can't tell very close items apart, so the caller's order breaks ties.
-    distance = (other.position - revision.members[at].position).abs()
+    distance = (other.position - @revision.members[at].position).abs()
     (-item.sketch.similarity(other.item.sketch), distance, each)
   })
 
@@ -113,8 +108,8 @@ fn find_matches(
   // Some will be too deep to use, so there are more of them than can be measured.
   matches = ranked.first_items(2 * reach).map(((_, _, each)) => each)
   if matches.first() is some(closest) {
-    for target in matches + revision.way_up(closest).last_items(1) {
-      offers.push(Offer { base: at, target })
+    for target in matches + @revision.way_up(closest).last_items(1) {
+      @offers.push(Offer { base: at, target })
     }
   }
 

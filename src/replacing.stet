@@ -1,14 +1,14 @@
 // Works out the writes that give an item new content. Its dependents' deltas only fit the old
 // content, so they're repaired first, just as for a removal. The item is then placed as an update's
 // new item is.
-import ./branches { Branches }
 import ./forest { Forest, Item, Repair }
 import ./index { Index }
 import ./ledger { Ledger }
 import ./options { Options }
 import ./planning { Problem }
-import ./proposal { Request }
+import ./proposal { Proposal }
 import ./removal
+import ./revision { Revision }
 
 // Refuses a replacement that can't be made, before the caller spends time on measuring it.
 pub fn check(forest: Forest, item: Item) fails Problem {
@@ -56,22 +56,14 @@ fn place<E>(
 ) -> Repair fails E {
   claim if succeeds { result.name == item.name }
 
-  first_position = forest.nodes[item.name].position
-  request = Request { items: [item], first_position, counts: [], allowance: 0, repairs }
   var measured = Ledger.new(options.candidates, 1)
-  writes = proposal.propose_writes(
-    forest,
-    index,
-    Branches.new(),
-    options,
-    request,
-    (base, target) => {
-      if target != item.name { panic("only the replaced item is a target") }
-      measured.ask(base, target, measure)
-    },
-  )
+  var proposal = Proposal.new(Revision.after_repairs(forest, repairs, item, options), index)
+  proposal.place_new_items((base, target) => {
+    if target != item.name { panic("only the replaced item is a target") }
+    measured.ask(base, target, measure)
+  })
 
-  [write] = writes else panic("there's one write")
+  [write] = proposal.finish() else panic("there's one write")
   if write.name != item.name { panic("only the replaced item is written") }
   if write.storage is :delta(delta)
       and measured.answers.get((delta.base, item.name)) != delta.size {

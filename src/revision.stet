@@ -1,9 +1,9 @@
-// A working copy of the part of a forest that an update looks at. The forest itself isn't changed
-// until all the measuring is done, so a failure leaves it as it was.
+// A working copy of the part of a forest that an update or a replacement looks at. The forest
+// itself isn't changed until all the measuring is done, so a failure leaves it as it was.
 part moves
 
 import ./branches { Branches }
-import ./forest { Delta, Forest, Item, Repair, Storage }
+import ./forest { Delta, Forest, Item, Node, Repair, Storage }
 import ./options { Options }
 import ./search { Choice }
 
@@ -12,7 +12,8 @@ pub data Member {
   position: Size,
   // What each step of this member's chain costs, in bytes.
   weight: Int,
-  // The sum of its weight and those of its descendants.
+  // The sum of its weight and those of its descendants. An old member's is only worked out once
+  // rewrites are allowed, since it can't move until then.
   load: i128,
   // It's none for a whole copy.
   choice: Choice? = none,
@@ -31,32 +32,57 @@ pub fn Member.stored_size(self) -> Size { @choice?.size else @item.size }
 // The new items come first, in order, and start out whole. Old ones are added as they're needed.
 pub type Revision {
   forest: read Forest,
-  // Only an old member's move needs this, so with no allowance it may be empty.
-  branches: read Branches,
   pub readonly options: Options,
   pub readonly members: List<Member> = [],
-  new_count: Size,
+  pub readonly new_count: Size = 0,
   by_name: Map<Text, Size> = Map(),
   written: List<Size> = [],
   // How many more old members may be rewritten.
   allowance: Int = 0,
+  // It's none until rewrites are allowed, since only an old member's move needs it.
+  branches: read Branches? = none,
 }
 
+// The new items take the positions from `first_position` on.
 pub fn Revision.new(
   forest: Forest,
-  branches: Branches,
   items: [Item],
   first_position: Size,
   options: Options,
 ) -> Revision {
-  var revision = Revision { forest, branches, options, new_count: items.size }
-  for at, item in items {
-    (position, weight) = (first_position + at, options.live_weight(item.reads))
-    revision.members.push(Member { item, position, weight, load: weight })
-    revision.by_name[item.name] = at
+  var revision = Revision { forest, options }
+  for at, item in items { revision.add_new(item, first_position + at) }
+  revision
+}
+
+// Starts from the forest as it will be once the repairs are made, with the item's new content as
+// the one new member. The repairs aren't among this revision's writes.
+pub fn Revision.after_repairs(
+  forest: Forest,
+  repairs: [Repair],
+  item: Item,
+  options: Options,
+) -> Revision {
+  var revision = Revision { forest, options }
+  revision.add_new(item, forest.nodes[item.name].position)
+
+  // Each orphan comes after any that's its base, so none is taken from the forest as it was.
+  for repair in repairs {
+    if repair.storage.base() is some(base) { _ = revision.load(base) }
+    revision.add_old(forest.nodes[repair.name], repair.storage)
   }
 
   revision
+}
+
+// No old member may have been added yet.
+fn Revision.add_new(edit self, item: Item, position: Size) {
+  from item
+
+  weight = @options.live_weight(item.reads)
+  @by_name[item.name] = @members.size
+  @members.push(Member { item, position, weight, load: weight })
+  @new_count += 1
 }
 
 // Returns an item's place among the members. An old one is added if need be, with its ancestors.
@@ -69,37 +95,38 @@ pub fn Revision.load(edit self, name: Str) -> Size {
 
   for each in reverse missing {
     node = @forest.nodes[each]
-    weight = @options.live_weight(node.item.reads)
-    load = weight + @branches.load_below(each)
-    var member = Member { item: node.item, position: node.position, weight, load }
-
-    // A replaced item's orphan counts as whole until its repair is assumed.
-    if node.storage is :delta(delta) and not @is_new(@by_name[delta.base]) {
-      choice = Choice { base: @by_name[delta.base], size: delta.size }
-      member.choice = choice
-      member.depth = @depth_with(choice)
-      member.choices.push(choice)
-      @members[choice.base].dependents.add(@members.size)
-    }
-
-    @by_name[each] = @members.size
-    @members.push(member)
+    @add_old(node, node.storage)
   }
 
   @by_name[name]
 }
 
-// Takes a repair as already made, though the forest doesn't have it yet. It isn't one of the
-// writes.
-pub fn Revision.assume(edit self, repair: Repair) {
-  choice: Choice? = match repair.storage {
-    :whole => none
-    :delta(delta) => Choice { base: @load(delta.base), size: delta.size }
+// Adds an old item that's stored in this way. Its base has to be a member already.
+fn Revision.add_old(edit self, node: Node, storage: Storage) {
+  from node
+
+  (name, weight) = (node.item.name, @options.live_weight(node.item.reads))
+  load = weight + (@branches?.load_below(name) else 0)
+  var member = Member { item: node.item, position: node.position, weight, load }
+  if storage is :delta(delta) {
+    choice = Choice { base: @by_name[delta.base], size: delta.size }
+    member.choice = choice
+    member.depth = @depth_with(choice)
+    member.choices.push(choice)
+    @members[choice.base].dependents.add(@members.size)
   }
 
-  at = @load(repair.name)
-  @link(Step { member: at, choice })
-  @members[at].choices = if choice is some(only) { [only] } else { [] }
+  @by_name[name] = @members.size
+  @members.push(member)
+}
+
+// Lets this many old members move. Their loads then take in what hangs from them in the forest.
+pub fn Revision.allow_rewrites(edit self, allowance: Size, branches: Branches) {
+  from branches
+
+  @allowance = allowance
+  @branches = branches
+  for edit member in @members[@new_count..] { member.load += branches.load_below(member.item.name) }
 }
 
 pub fn Revision.set_reads(edit self, at: Size, reads: Size) {
@@ -114,6 +141,8 @@ fn Revision.add_load(edit self, from: Size, load: i128) {
 }
 
 pub fn Revision.is_new(self, at: Size) -> Bool { at < @new_count }
+
+pub fn Revision.new_members(self) -> List<Size> { List.filled_by(@new_count, at => at) }
 
 pub fn Revision.add_choice(edit self, target: Size, choice: Choice) {
   @members[target].choices.push(choice)

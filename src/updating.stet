@@ -6,7 +6,11 @@ import ./index { Index }
 import ./ledger { Ledger }
 import ./options { Options }
 import ./planning { Problem }
-import ./proposal { Request }
+import ./proposal { Proposal }
+import ./revision { Revision }
+
+// An update that has passed `check`. The new items take the positions from `first_position` on.
+pub data Request { items: [Item], first_position: Size, counts: [ReadCount], allowance: Size }
 
 // Refuses an update that can't be made, before the caller spends time on measuring it.
 pub fn check(forest: Forest, items: [Item], counts: [ReadCount]) fails Problem {
@@ -60,11 +64,20 @@ pub fn find_writes<E>(
 
   shares = request.items.size + request.counts.size + request.allowance
   var measured = Ledger.new(options.candidates, shares)
-  writes = proposal.propose_writes(forest, index, branches, options, request, (base, target) => {
-    if request.allowance == 0 and forest.nodes.has(target) { panic("only new items are targets") }
+  var proposal =
+    Proposal.new(Revision.new(forest, request.items, request.first_position, options), index)
+  proposal.place_new_items((base, target) => {
+    if forest.nodes.has(target) { panic("only new items are targets") }
     measured.ask(base, target, measure)
   })
 
+  if request.allowance > 0 {
+    proposal.spend_allowance(request.allowance, request.counts, branches, (base, target) => {
+      measured.ask(base, target, measure)
+    })
+  }
+
+  writes = proposal.finish()
   check_writes(forest, writes, measured.answers, request.allowance)
   writes
 }
