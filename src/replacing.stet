@@ -56,19 +56,12 @@ fn place<E>(
 ) -> Repair fails E {
   claim if succeeds { result.name == item.name }
 
-  var measured = Ledger.new(options.candidates, 1)
   var proposal = Proposal.new(Revision.after_repairs(forest, repairs, item, options), index)
-  proposal.place_new_items((base, target) => {
-    if target != item.name { panic("only the replaced item is a target") }
-    measured.ask(base, target, measure)
-  })
+  var measured = Ledger.new(options.candidates, [item])
+  proposal.place_new_items((base, target) => measured.ask(base, target, measure))
 
   [write] = proposal.finish() else panic("there's one write")
   if write.name != item.name { panic("only the replaced item is written") }
-  if write.storage is :delta(delta)
-      and measured.answers.get((delta.base, item.name)) != delta.size {
-    panic("its delta was measured")
-  }
-
+  measured.check_deltas([write])
   write
 }

@@ -62,36 +62,25 @@ pub fn find_writes<E>(
 ) -> List<Repair> fails E {
   claim if succeeds { keeps_to_allowance(forest, result, request.allowance) }
 
-  shares = request.items.size + request.counts.size + request.allowance
-  var measured = Ledger.new(options.candidates, shares)
-  var proposal =
-    Proposal.new(Revision.new(forest, request.items, request.first_position, options), index)
-  proposal.place_new_items((base, target) => {
-    if forest.nodes.has(target) { panic("only new items are targets") }
-    measured.ask(base, target, measure)
-  })
-
+  revision = Revision.new(forest, request.items, request.first_position, options)
+  var proposal = Proposal.new(revision, index)
+  var measured = Ledger.new(options.candidates, request.items)
+  proposal.place_new_items((base, target) => measured.ask(base, target, measure))
   if request.allowance > 0 {
+    measured.allow_rewrites(request.allowance, request.counts.size)
     proposal.spend_allowance(request.allowance, request.counts, branches, (base, target) => {
       measured.ask(base, target, measure)
     })
   }
 
   writes = proposal.finish()
-  check_writes(forest, writes, measured.answers, request.allowance)
+  measured.check_deltas(writes)
+  check_allowance(forest, writes, request.allowance)
   writes
 }
 
-fn check_writes(
-  forest: Forest,
-  writes: [Repair],
-  answers: Map<(Text, Text), Size>,
-  allowance: Size,
-) {
+fn check_allowance(forest: Forest, writes: [Repair], allowance: Size) {
   claim keeps_to_allowance(forest, writes, allowance)
-  claim every write in writes {
-    if write.storage is :delta(delta) { answers.get((delta.base, write.name)) == delta.size }
-  }
 
   if writes.count(write => forest.nodes.has(write.name)) > allowance {
     panic("the search keeps to the allowance")
@@ -103,10 +92,6 @@ fn check_writes(
     invariant writes[..at].all_distinct(each => each.name)
 
     if not written.add(write.name) { panic("an item is written once") }
-    if write.storage is :delta(delta) and answers.get((delta.base, write.name)) != delta.size {
-      panic("every delta was measured")
-    }
-
     if forest.nodes.get(write.name) is some(node) and node.base() == write.storage.base() {
       panic("an old item is only written to change its base")
     }
