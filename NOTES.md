@@ -1,7 +1,10 @@
 # Notes
 
 ## Open questions
-None.
+- May a release make my programs run `stet accept` once more? The plan's two caches can only be
+  declared in the same way if it may. Any change to their fields stops the build of a program that
+  has recorded a saved plan, until I vouch for it, though the bytes are the same. My programs have
+  to build unchanged, so for now `Branches` keeps its flag, while the index is optional.
 
 ## Rules that always hold
 1. **Chains.** In a plan, every item leads back to a whole copy, within the depth limit and without

@@ -2,6 +2,8 @@
 
 pub module
 
+part src/caches
+
 import bytes { Bytes }
 import ./src/branches { Branches }
 import ./src/forest { Forest, Node }
@@ -38,8 +40,11 @@ pub data Removal { repairs: List<Repair>, freed: Int }
 // `change` is the rise in the stored size, and is negative if that fell.
 pub data Update { writes: List<Write>, change: Int }
 
-// The first update or replacement builds the index, so a plan that has neither doesn't pay for one.
-// In the same way, `branches` waits for the first update that has an allowance.
+// `index` and `branches` are caches, which src/caches.stet looks after.
+//
+// They aren't saved, but a caller's `stet accept` records their fields too. So after any change to
+// those, that caller's program doesn't build until it has been accepted again. That's why
+// `branches` has a flag for being built, and isn't optional like `index`.
 pub type Plan {
   forest: Forest,
   pub readonly options: Options,
@@ -161,10 +166,11 @@ pub fn Plan.remove<E>(edit self, name: Str, measure: fn(Str, Str) -> Size fails 
 
   if not @forest.nodes.has(name) { fail Problem.unknown_name(name) }
   repairs = removal.find_repairs(@forest, name, @options, measure)
+
   size_before = @forest.stored_size
-  if edit @index is some(lookup) { lookup.remove(@forest.nodes[name].item) }
+  dropped = @forest.nodes[name].item
   @forest.remove(name, repairs)
-  @branches.refresh(@forest, @options, repairs.map(repair => repair.name) + [name])
+  @refresh_caches(Change { dropped, writes: repairs })
   Removal { repairs, freed: size_before - @forest.stored_size }
 }
 
@@ -212,19 +218,17 @@ pub fn Plan.update<E>(
   }
 
   updating.check(@forest, items, counts)
-  if @index is none { @index = Index.of(@forest) }
-  edit lookup = @index else panic("it was just built")
-  if allowance > 0 { @branches.start(@forest, @options) }
+  @build_index()
+  if allowance > 0 { @build_branches() }
+  lookup = @built_index()
   first_position = if lookup.last() is some(last) { @forest.nodes[last].position + 1 } else { 0 }
   request = updating.Request { items, first_position, counts, allowance }
   writes = updating.find_writes(@forest, lookup, @branches, @options, request, measure)
 
   size_before = @forest.stored_size
-  for item in items { lookup.add(item) }
   @forest.update(items, first_position, writes)
   @forest.set_reads(counts)
-  changed = writes.map(write => write.name) + counts.map(count => count.name)
-  @branches.refresh(@forest, @options, changed)
+  @refresh_caches(Change { added: items, writes, counts })
   Update { writes, change: @forest.stored_size - size_before }
 }
 
@@ -283,14 +287,13 @@ pub fn Plan.replace<E>(edit self, item: Item, measure: fn(Str, Str) -> Size fail
   }
 
   replacing.check(@forest, item)
-  if @index is none { @index = Index.of(@forest) }
-  edit lookup = @index else panic("it was just built")
-  writes = replacing.find_writes(@forest, lookup, @options, item, measure)
+  @build_index()
+  writes = replacing.find_writes(@forest, @built_index(), @options, item, measure)
 
   size_before = @forest.stored_size
-  lookup.replace(@forest.nodes[item.name].item, item.sketch)
+  dropped = @forest.nodes[item.name].item
   @forest.replace(item, writes)
-  @branches.refresh(@forest, @options, writes.map(write => write.name))
+  @refresh_caches(Change { dropped, writes })
   Update { writes, change: @forest.stored_size - size_before }
 }
 

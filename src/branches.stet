@@ -19,12 +19,16 @@ pub type Branches {
   forks: Map<Text, Fork> = Map(),
 }
 
+// Stands in for branches that haven't been built.
 pub fn Branches.new() -> Branches { Branches {} }
 
-// It's empty until this is called, so a plan that's never given an allowance doesn't pay for it.
-pub fn Branches.start(edit self, forest: Forest, options: Options) {
-  if not replace(edit @is_started, true) { @refresh(forest, options, forest.nodes.keys()) }
+pub fn Branches.of(forest: Forest, options: Options) -> Branches {
+  var built = Branches { is_started: true }
+  built.refresh(forest, options, forest.nodes.keys())
+  built
 }
+
+pub fn Branches.is_built(self) -> Bool { @is_started }
 
 // The sum of the weights of an item's descendants.
 pub fn Branches.load_below(self, name: Str) -> i128 { @forks.get(name)?.load else 0 }
@@ -43,7 +47,8 @@ pub fn Branches.have_room(self, name: Str, depth: Int, is_left_out: fn(Str) -> B
 
 // Catches up with a forest in which these items have been added, removed, written or counted.
 pub fn Branches.refresh(edit self, forest: Forest, options: Options, changed: [Text]) {
-  if not @is_started { return }
+  require @is_built()
+
   var stale = Set.of(changed)
   for name in changed {
     @forget(name, edit stale)

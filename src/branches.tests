@@ -56,10 +56,13 @@ test "branches that are kept up to date agree with a walk through the descendant
   for round in 0..15 {
     var changed = List<Text>()
     for _ in 0..rng.below(6) { changed += change(edit forest, "{rng.below(10)}", edit rng) }
-    branches.refresh(forest, limits, changed)
     if round < first_round { continue }
+    if round == first_round {
+      branches = Branches.of(forest, limits)
+    } else {
+      branches.refresh(forest, limits, changed)
+    }
 
-    branches.start(forest, limits)
     for top, _ in forest.nodes {
       below = forest.subtree(top)[1..]
       expect branches.load_below(top)
