@@ -1,28 +1,21 @@
 // Adds lookalikes one at a time, with an allowance. A step that went through the whole family for
 // each of them would take minutes.
-import deltabase { Item, Options, Plan, ReadCount, Sketch }
+import deltabase { Options, Plan, ReadCount }
 import tasks
+import /tests/fixtures { ensure, lookalike, numbered_lookalikes }
 
 const family_size = 20_000
 const additions = 300
+const item_size = 100_000
 
 // The reads of the items that are added. With `newest`, the count of the one before goes back to 0.
 type Reads = one | rising | rare | newest | huge
-
-fn ensure(is_true: Bool, what: Str) {
-  if not is_true { panic("expected {what}") }
-}
-
-fn tile(at: Size, reads: Size) -> Item {
-  sketch = Sketch.of("the same tile of open sea, over and over")
-  Item { name: "{at}", size: 100_000, sketch, reads }
-}
 
 fn grow_from_nothing(count: Size, final_size: Int) {
   var plan = deltabase.plan_measured([], [])
   start = Clock.monotonic()
   for at in 0..count {
-    _ = plan.update([tile(at, 1)], [], (_, _) => 8, allowance: 1)
+    _ = plan.update([lookalike("{at}", item_size, 1)], [], (_, _) => 8, allowance: 1)
   }
 
   Console.print("{count} lookalikes with 1 read each: {Clock.monotonic() - start}")
@@ -34,7 +27,7 @@ fn idle_time(take plan: Plan, pattern: Reads, allowance: Size) -> Duration {
   var total = 0s
   for number in 0..additions {
     at = family_size + number
-    item = tile(at, match pattern {
+    item = lookalike("{at}", item_size, match pattern {
       :one | :newest => 1
       :rising => 1 + number
       :rare => if number % 3 == 0 { 5 } else { 0 }
@@ -57,7 +50,7 @@ fn idle_time(take plan: Plan, pattern: Reads, allowance: Size) -> Duration {
 
 // Whatever the reads, an allowance that isn't spent doesn't cost time for the family.
 fn add_to_family(old_reads: Size, max_depth: Size) {
-  items = List.filled_by(family_size, at => tile(at, old_reads))
+  items = numbered_lookalikes(family_size, item_size, old_reads)
   var plan = deltabase.plan(items, (_, _) => 8, Options { max_depth })
 
   // The first update prepares the plan for the rest.

@@ -1,21 +1,16 @@
 // Takes in thousands of versions in one update, under depth limits that allow very long chains.
 import deltabase { Options }
-import random
 import tasks
 import /bench/histories { number }
 import /bench/logs
+import /tests/fixtures { Order, ensure }
 
 const count = 5_000
 
 // What a delta measures: what the target has gained, all that differs, or always the same.
 type Deltas = growing | symmetric | even
-type Order = forwards | backwards | shuffled
 
 data Shape { deltas: Deltas, order: Order, is_newest_read: Bool, max_depth: Size }
-
-fn ensure(is_true: Bool, what: Str) {
-  if not is_true { panic("expected {what}") }
-}
 
 fn take_in_log(max_depth: Size) {
   items = logs.versions(count)
@@ -30,13 +25,9 @@ fn take_in_log(max_depth: Size) {
 }
 
 fn take_in_shape(shape: Shape) {
-  var items = logs.versions(2_000), rng = random.new(1)
+  var items = logs.versions(2_000)
   if shape.is_newest_read { items[items.size - 1].reads = 1 }
-  match shape.order {
-    :forwards => {}
-    :backwards => items.reverse()
-    :shuffled => rng.shuffle(edit items)
-  }
+  shape.order.arrange(edit items, seed: 1)
 
   // A step costs so little that reads don't keep a chain short.
   var plan = deltabase.plan_measured([], [], Options { max_depth: shape.max_depth, step_cost: 1 })

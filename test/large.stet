@@ -2,21 +2,17 @@
 // every bucket of the shortlist, and a step that compared each with all the others would take
 // hours.
 import bytes
-import deltabase { Item, Options, Plan, Sketch }
+import deltabase { Options, Plan }
 import tasks
+import /tests/fixtures { ensure, numbered_lookalikes }
 
 const count = 100_000
 
 // A family takes a second or two, so this leaves room for a slow machine.
 const time_limit = 1m
 
-fn ensure(is_true: Bool, what: Str) {
-  if not is_true { panic("expected {what}") }
-}
-
 fn run_family(max_depth: Size) {
-  sketch = Sketch.of("the same tile of open sea, over and over")
-  items = List.filled_by(count, index => Item { name: "{index}", size: 1_000, sketch })
+  items = numbered_lookalikes(count)
   planned = deltabase.plan(items, (_, _) => 3, Options { max_depth })
   ensure(planned.stored_size() == 1_000 + (count - 1) * 3, "one whole copy")
 

@@ -1,13 +1,10 @@
 // Replaces items in large plans. A step that went through the whole plan each time would take
 // minutes.
-import deltabase { Item, Measurement, Options, Sketch }
+import deltabase { Item, Options }
 import random
 import tasks
 import /bench/histories { Corpus, number }
-
-fn ensure(is_true: Bool, what: Str) {
-  if not is_true { panic("expected {what}") }
-}
+import /tests/fixtures { ensure, numbered_lookalikes, star_of }
 
 // In each of 100 histories, 50 drafts are each replaced by a copy of the draft after it.
 fn replace_in_many_histories() {
@@ -35,10 +32,8 @@ fn replace_in_many_histories() {
 
 // The items all look alike, so they're all in every bucket, and they all depend on one whole copy.
 fn replace_in_one_family(max_depth: Size) {
-  sketch = Sketch.of("the same tile of open sea, over and over")
-  items = List.filled_by(100_000, at => Item { name: "{at}", size: 1_000, sketch })
-  links = items.map(item => Measurement { base: "0", target: item.name, size: 3 })
-  var plan = deltabase.plan_measured(items, links, Options { max_depth })
+  items = numbered_lookalikes(100_000)
+  var plan = star_of(items, 3, Options { max_depth })
   start = Clock.monotonic()
   for at in reverse 1..items.size by 20 {
     ensure(plan.replace(items[at], (_, _) => 3).writes.size == 1, "a leaf to have one write")

@@ -1,26 +1,11 @@
 // Replaces or removes each item of a large family of lookalikes, and counts the writes.
 import deltabase { Item, Sketch }
-import random
 import tasks
-
-type Order = forwards | backwards | shuffled
-
-fn ensure(is_true: Bool, what: Str) {
-  if not is_true { panic("expected {what}") }
-}
-
-fn tile(at: Size, size: Size, reads: Int = 0) -> Item {
-  sketch = Sketch.of("the same tile of open sea, over and over")
-  Item { name: "{at}", size, sketch, reads: Size(reads) }
-}
+import /tests/fixtures { Order, ensure, lookalike, numbered_lookalikes }
 
 fn replace_each(items: [Item], delta_size: Size, order: Order, final_size: Int) {
-  var plan = deltabase.plan(items, (_, _) => delta_size), rng = random.new(1), queue = copy items
-  match order {
-    :forwards => {}
-    :backwards => queue.reverse()
-    :shuffled => rng.shuffle(edit queue)
-  }
+  var plan = deltabase.plan(items, (_, _) => delta_size), queue = copy items
+  order.arrange(edit queue, seed: 1)
 
   sketch = Sketch.of("Mountains rise in the far north.")
   writes =
@@ -38,7 +23,8 @@ fn remove_each(items: [Item], delta_size: Size) {
 fn keep_the_last(items: [Item]) {
   var plan = deltabase.plan(items, (_, _) => 8), writes = 0
   for at, oldest in items {
-    writes += plan.update([tile(items.size + at, oldest.size)], [], (_, _) => 8).writes.size
+    newest = lookalike("{items.size + at}", oldest.size)
+    writes += plan.update([newest], [], (_, _) => 8).writes.size
     writes += plan.remove(oldest.name, (_, _) => 8).repairs.size
   }
 
@@ -54,7 +40,7 @@ fn ensure_few(writes: Int, count: Size, what: Str) {
 fn main() {
   // Each takes a second or two, so this leaves room for a slow machine.
   limits = tasks.Limits { cpu: :total(30s) }
-  unread = List.filled_by(4_000, at => tile(at, 3_200))
+  unread = numbered_lookalikes(4_000, 3_200)
   for order in Order.all {
     tasks.isolated(limits: limits, () => replace_each(unread, 8, order, 35_192))
   }
@@ -62,8 +48,8 @@ fn main() {
   tasks.isolated(limits: limits, () => remove_each(unread, 8))
   tasks.isolated(limits: limits, () => keep_the_last(unread))
 
-  falling = List.filled_by(10_000, at => tile(at, 100_000, 900 * (10_000 - at) / 10_000))
-  steep = List.filled_by(10_000, at => tile(at, 100_000, 900 / (at + 1)))
+  falling = List.filled_by(10_000, at => lookalike("{at}", 100_000, 900 * (10_000 - at) / 10_000))
+  steep = List.filled_by(10_000, at => lookalike("{at}", 100_000, 900 / (at + 1)))
   for items in [falling, steep] {
     tasks.isolated(limits: limits, () => replace_each(items, 300, :forwards, 3_099_700))
     tasks.isolated(limits: limits, () => remove_each(items, 300))

@@ -1,12 +1,9 @@
 // Updates large plans. A step that went through the whole plan for each item would take minutes.
-import deltabase { Item, Options, ReadCount, Sketch }
+import deltabase { Item, Options, ReadCount }
 import random
 import tasks
 import /bench/histories { Corpus }
-
-fn ensure(is_true: Bool, what: Str) {
-  if not is_true { panic("expected {what}") }
-}
+import /tests/fixtures { ensure, numbered_lookalikes }
 
 // Each of 100 histories gains 10 drafts, one at a time, and now and then loses an old one.
 fn add_to_many_histories(allowance: Size) {
@@ -37,8 +34,7 @@ fn add_to_many_histories(allowance: Size) {
 // The items all look alike, so they're all in every bucket, and they all depend on one whole copy.
 fn update_one_family(max_depth: Size) {
   count = 50_000
-  sketch = Sketch.of("the same tile of open sea, over and over")
-  items = List.filled_by(count + 1_000, at => Item { name: "{at}", size: 1_000, sketch })
+  items = numbered_lookalikes(count + 1_000)
   var plan = deltabase.plan_measured([], [], Options { max_depth })
   start = Clock.monotonic()
   _ = plan.update(items[..count], [], (_, _) => 3, count)

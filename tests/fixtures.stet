@@ -1,6 +1,7 @@
-// Items and plans that are shared by the tests in this folder and the scripts in test/. A script
+// Helpers that are shared by the tests in this folder and the scripts in test/. A script
 // can't import helpers.tests, which has what only the tests need.
 import deltabase { Delta, Item, Measurement, Options, Plan, Sketch }
+import random
 
 // Stands in for `expect`, which only a test may use.
 pub fn ensure(is_true: Bool, what: Str) {
@@ -21,6 +22,18 @@ pub fn lookalikes(names: Str) -> List<Item> { names.words().map(name => lookalik
 // Names them "0", "1" and so on.
 pub fn numbered_lookalikes(count: Size, size: Size = 1_000, reads: Size = 0) -> List<Item> {
   List.filled_by(count, at => lookalike("{at}", size, reads))
+}
+
+pub type Order = forwards | backwards | shuffled
+
+// Only a shuffle uses the seed.
+pub fn Order.arrange<T>(self, edit list: List<T>, seed: Int) {
+  var rng = random.new(seed)
+  match self {
+    :forwards => {}
+    :backwards => list.reverse()
+    :shuffled => rng.shuffle(edit list)
+  }
 }
 
 // Each item is a delta from the one before it.

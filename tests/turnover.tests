@@ -1,10 +1,10 @@
 // However a family of lookalikes is made and read, going through it once takes few writes.
 import deltabase { Item, Options, Plan, Sketch }
 import random
+import ./fixtures { Order }
 
 // `halving` gives each of the first items more reads than all the later ones together.
 type Popularity = unread | even | falling | steep | halving | sparse | scattered
-type Order = forwards | backwards | shuffled
 type Action = replace_by_stranger | replace_by_lookalike | remove
 
 data Family {
@@ -58,13 +58,9 @@ test "going through a family of lookalikes takes at most 10 writes an item" (
   action: Action,
 ) {
   (items, strangers) = (family.items(family.count, 0), family.items(family.count, 1))
-  var plan = family.plan(items), rng = random.new(family.seed)
+  var plan = family.plan(items)
   var queue: List<Size> = List.filled_by(items.size, at => at)
-  match order {
-    :forwards => {}
-    :backwards => queue.reverse()
-    :shuffled => rng.shuffle(edit queue)
-  }
+  order.arrange(edit queue, family.seed)
 
   writes = queue.sum(at => match action {
     :replace_by_stranger => plan.replace(strangers[at], (_, _) => 300).writes.size
