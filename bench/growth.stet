@@ -1,12 +1,10 @@
 // Shows how a history that's taken in by updates compares in size with a new plan.
 //
 // Its arguments are: drafts, blocks in a draft, and depth limit.
-import deltabase { Options, Plan, ReadCount }
+import deltabase { Options, Plan }
 import random
 import ./histories { Corpus, number }
-
-// `newest_reads` is the count of each draft until the next arrives. After that it's 0.
-data Way { batch: Size, allowance: Size = 0, newest_reads: Size = 0, is_shuffled: Bool = false }
+import ./ways { Way }
 
 fn history(drafts: Size, block_count: Size, way: Way) -> Corpus {
   var rng = random.new(1), corpus = Corpus {}
@@ -21,22 +19,7 @@ fn planned(corpus: Corpus, options: Options) -> Plan {
 }
 
 fn grown(corpus: Corpus, options: Options, way: Way) -> Plan {
-  var plan = deltabase.plan_measured([], [], options), counts = List<ReadCount>()
-  for batch in corpus.items.chunks(way.batch) {
-    var items = copy batch
-    edit newest = items[items.size - 1]
-    newest.reads = way.newest_reads
-    next_counts: List<ReadCount> = if newest.reads > 0 {
-      [ReadCount { name: newest.name, reads: 0 }]
-    } else {
-      []
-    }
-
-    _ = plan.update(items, counts, (base, target) => corpus.delta_size(base, target), way.allowance)
-    counts = next_counts
-  }
-
-  plan
+  way.grow(corpus.items, options, (base, target) => corpus.delta_size(base, target))
 }
 
 fn main() -> u8 {

@@ -3,6 +3,7 @@ import deltabase { Options }
 import random
 import ./histories { Corpus }
 import ./logs
+import ./ways { Way }
 
 fn row(label: Str, sizes: [Int]) -> Text {
   "| {label} | {sizes.map(size => size.with_commas()).join(" | ")} |"
@@ -18,24 +19,15 @@ pub fn candidate_rows() -> List<Text> {
       deltabase.plan(corpus.items, (a, b) => corpus.delta_size(a, b), options).stored_size()
     )
 
-    var plan = deltabase.plan_measured([], [], options)
-    for item in corpus.items {
-      _ = plan.update([item], [], (a, b) => corpus.delta_size(a, b))
-    }
-
+    plan = Way { batch: 1 }.grow(corpus.items, options, (a, b) => corpus.delta_size(a, b))
     grown.push(plan.stored_size())
   }
 
   [row("A new plan", planned), row("One draft at a time", grown)]
 }
 
-fn grown_log(count: Size, batch: Size, allowance: Size) -> Int {
-  var plan = deltabase.plan_measured([], [], Options {})
-  for items in logs.versions(count).chunks(batch) {
-    _ = plan.update(items, [], (base, target) => logs.delta_size(base, target), allowance)
-  }
-
-  plan.stored_size()
+fn grown_log(count: Size, way: Way) -> Int {
+  way.grow(logs.versions(count), Options {}, (a, b) => logs.delta_size(a, b)).stored_size()
 }
 
 pub fn log_rows() -> List<Text> {
@@ -48,9 +40,12 @@ pub fn log_rows() -> List<Text> {
 
   [
     row("A new plan", planned),
-    row("One version at a time", counts.map(count => grown_log(count, 1, 0))),
-    row("The same, with an allowance of 2", counts.map(count => grown_log(count, 1, 2))),
-    row("All in one update", counts.map(count => grown_log(count, count, 0))),
+    row("One version at a time", counts.map(count => grown_log(count, Way { batch: 1 }))),
+    row("The same, with an allowance of 2", counts.map(count => grown_log(count, Way {
+      batch: 1,
+      allowance: 2,
+    }))),
+    row("All in one update", counts.map(count => grown_log(count, Way { batch: count }))),
   ]
 }
 
