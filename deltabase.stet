@@ -22,10 +22,12 @@ pub type Options = settings.Options
 pub type Pair = planning.Pair
 pub type Problem = planning.Problem
 pub type ReadCount = forest.ReadCount
-pub type Repair = forest.Repair
 pub type Sketch = sketch.Sketch
 pub type Storage = forest.Storage
-pub type Write = forest.Repair
+pub type Write = forest.Write
+
+// A write that moves an item off a base that's being removed or replaced.
+pub type Repair = forest.Write
 
 // How one item is stored. The depth is the number of deltas that it takes to rebuild it.
 pub data Entry { name: Text, storage: Storage, depth: Size }

@@ -1,5 +1,5 @@
 import random
-import ./forest { Delta, Item, ReadCount, Repair, Storage }
+import ./forest { Delta, Item, ReadCount, Storage, Write }
 import ./sketch { Sketch }
 
 const limits = Options { max_depth: 6, step_cost: 2 }
@@ -34,7 +34,7 @@ fn some_storage(forest: Forest, name: Str, edit rng: random.Rng) -> Storage {
 // Adds, moves, counts or removes an item, and returns the names of those that changed.
 fn change(edit forest: Forest, name: Str, edit rng: random.Rng) -> List<Text> {
   reads = rng.below(1 << rng.below(5))
-  write = Repair { name, storage: some_storage(forest, name, edit rng) }
+  write = Write { name, storage: some_storage(forest, name, edit rng) }
   if not forest.nodes.has(name) {
     forest.update([Item { name, size: 100, sketch: Sketch.new(), reads }], 0, [write])
   } else if rng.chance(0.5) {
@@ -43,7 +43,7 @@ fn change(edit forest: Forest, name: Str, edit rng: random.Rng) -> List<Text> {
     forest.set_reads([ReadCount { name, reads }])
   } else {
     orphans = forest.nodes.keys().filter(each => forest.nodes[each].base() == name)
-    forest.remove(name, orphans.map(each => Repair { name: each, storage: :whole }))
+    forest.remove(name, orphans.map(each => Write { name: each, storage: :whole }))
     return orphans + [name]
   }
 

@@ -36,8 +36,9 @@ internal fn Storage.base(self) -> Str? {
 
 pub data ReadCount { name: Text, reads: Size }
 
-// A new way to store an item.
-pub data Repair { name: Text, storage: Storage }
+// How to store a new item, or a new way to store an old one. It's only called a repair if it moves
+// an item off a base that's being removed or replaced.
+pub data Write { name: Text, storage: Storage }
 
 pub data Node {
   item: Item,
@@ -144,16 +145,16 @@ fn Forest.remove_leaf(edit self, name: Str) -> Node {
 
 // Changes how one item is stored. Its descendants are taken off and put back, which renews their
 // depths. It panics if the change would break a rule.
-fn Forest.repair(edit self, repair: Repair) {
+fn Forest.rewrite(edit self, write: Write) {
   claim @max_depth == old @max_depth
   claim every name: Text { @item(name) == (old self).item(name) }
   claim every name: Text {
     @storage(name)
-      == if name == repair.name { some(repair.storage) } else { (old self).storage(name) }
+      == if name == write.name { some(write.storage) } else { (old self).storage(name) }
   }
 
   spec before = self
-  names = @subtree(repair.name)
+  names = @subtree(write.name)
   var lifted = Map<Text, Node>()
   for name in reverse names {
     invariant @max_depth == before.max_depth
@@ -168,7 +169,7 @@ fn Forest.repair(edit self, repair: Repair) {
     lifted[name] = @remove_leaf(name)
   }
 
-  lifted[repair.name].storage = repair.storage
+  lifted[write.name].storage = write.storage
   for name in names {
     invariant @max_depth == before.max_depth
     invariant every key, node in lifted { node.item.name == key and not @nodes.has(key) }
@@ -177,7 +178,7 @@ fn Forest.repair(edit self, repair: Repair) {
     }
 
     invariant every key: Text {
-      (if key == repair.name { some(repair.storage) } else { before.storage(key) })
+      (if key == write.name { some(write.storage) } else { before.storage(key) })
         == if lifted.get(key) is some(node) { some(node.storage) } else { @storage(key) }
     }
 
@@ -190,7 +191,7 @@ fn Forest.repair(edit self, repair: Repair) {
 
 // Makes the repairs in order and then removes the item, just as a store will. So the rules hold
 // after each step. It panics if the repairs leave the item with a dependent.
-pub fn Forest.remove(edit self, name: Str, repairs: [Repair]) {
+pub fn Forest.remove(edit self, name: Str, repairs: [Write]) {
   claim @max_depth == old @max_depth and not @nodes.has(name)
   claim every other: Text { other == name or @item(other) == (old self).item(other) }
   claim every other: Text {
@@ -207,7 +208,7 @@ pub fn Forest.remove(edit self, name: Str, repairs: [Repair]) {
       @storage(key) == storage_after(repairs[..at], key, before.storage(key))
     }
 
-    @repair(repair)
+    @rewrite(repair)
     proof stays_readable(before, self, repairs[..at + 1])
   }
 
@@ -216,7 +217,7 @@ pub fn Forest.remove(edit self, name: Str, repairs: [Repair]) {
 
 // Makes the writes in order, just as a store will. The last is the item's own, and gives it its new
 // content. It panics if the item still has a dependent by then, whose delta would no longer fit.
-pub fn Forest.replace(edit self, item: Item, writes: [Repair]) {
+pub fn Forest.replace(edit self, item: Item, writes: [Write]) {
   require writes.last() is some(own) and own.name == item.name
   claim @max_depth == old @max_depth and @item(item.name) == item
   claim every other: Text { other == item.name or @item(other) == (old self).item(other) }
@@ -250,7 +251,7 @@ pub fn Forest.set_reads(edit self, counts: [ReadCount]) {
 
 // Makes the writes in order, just as a store will. So the rules hold after each one. The new items
 // take the positions from `first_position` on. It panics unless each of them has a write.
-pub fn Forest.update(edit self, items: [Item], first_position: Size, writes: [Repair]) {
+pub fn Forest.update(edit self, items: [Item], first_position: Size, writes: [Write]) {
   claim @max_depth == old @max_depth
   claim every item in items { @item(item.name) == item }
   claim every name: Text {
@@ -291,7 +292,7 @@ pub fn Forest.update(edit self, items: [Item], first_position: Size, writes: [Re
     if waiting.swap_remove(write.name) is some(at) {
       @add_leaf(items[at], first_position + at, write.storage)
     } else {
-      @repair(write)
+      @rewrite(write)
     }
 
     proof stays_readable(before, self, writes[..made + 1])
@@ -378,29 +379,29 @@ pub spec fn recounted(item: Item?, counts: [ReadCount]) -> Item? {
   if earlier.name == last.name { Item { ..earlier, reads: last.reads } } else { earlier }
 }
 
-// How a store holds an item once it has made these repairs, if it held it as `before`.
-pub spec fn storage_after(repairs: [Repair], name: Text, before: Storage?) -> Storage? {
-  claim (result is none) == (before is none and not repairs.any(repair => repair.name == name))
+// How a store holds an item once it has made these writes, if it held it as `before`.
+pub spec fn storage_after(writes: [Write], name: Text, before: Storage?) -> Storage? {
+  claim (result is none) == (before is none and not writes.any(write => write.name == name))
 
-  last = repairs.last() else return before
+  last = writes.last() else return before
   if last.name == name {
     last.storage
   } else {
-    storage_after(repairs[..repairs.size - 1], name, before)
+    storage_after(writes[..writes.size - 1], name, before)
   }
 }
 
-// A store that matched this forest, and has made just these repairs, can rebuild every item within
-// the depth limit. That includes any new ones that the repairs wrote.
-pub spec fn Forest.is_readable_after(self, made: [Repair]) -> Bool {
+// A store that matched this forest, and has made just these writes, can rebuild every item within
+// the depth limit. That includes any new ones among the writes.
+pub spec fn Forest.is_readable_after(self, made: [Write]) -> Bool {
   every name: Text {
-    if @nodes.has(name) or made.any(repair => repair.name == name) {
+    if @nodes.has(name) or made.any(write => write.name == name) {
       @can_rebuild(made, name, @max_depth)
     }
   }
 }
 
-pub spec fn Forest.can_rebuild(self, made: [Repair], name: Text, steps: Int) -> Bool {
+pub spec fn Forest.can_rebuild(self, made: [Write], name: Text, steps: Int) -> Bool {
   storage = storage_after(made, name, @storage(name)) else return false
   :delta(delta) = storage else return true
   steps > 0 and @can_rebuild(made, delta.base, steps - 1)

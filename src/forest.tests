@@ -36,8 +36,8 @@ test "a leaf is allowed up to each limit, and no further" {
 test "a replaced item keeps its position, and may be a delta from a former dependent" {
   var forest = line_of_three(2)
   forest.replace(item("b", 60), [
-    Repair { name: "c", storage: delta_from("a", 20) },
-    Repair { name: "b", storage: delta_from("c", 5) },
+    Write { name: "c", storage: delta_from("a", 20) },
+    Write { name: "b", storage: delta_from("c", 5) },
   ])
 
   expect forest.chain("b") == ["a", "c", "b"] and forest.nodes["b"].position == 1

@@ -1,7 +1,7 @@
 // Records what a proposal has measured, for an update or for a replaced item, and stops it from
 // measuring more than it may. A claim can't count the calls that a closure makes, so the rules on
 // measuring are claimed of this instead.
-import ./forest { Item, Repair }
+import ./forest { Item, Write }
 import ./planning
 
 pub type Ledger {
@@ -66,7 +66,7 @@ pub fn Ledger.ask<E>(
 }
 
 // Panics unless each delta among the writes has the size that was measured.
-pub fn Ledger.check_deltas(self, writes: [Repair]) {
+pub fn Ledger.check_deltas(self, writes: [Write]) {
   claim every write in writes {
     if write.storage is :delta(delta) { @answers.get((delta.base, write.name)) == delta.size }
   }

@@ -1,7 +1,7 @@
 // Chooses which pairs to measure, and proposes writes. It has two jobs. An update or a replacement
 // places its new items, and an update that has an allowance then spends it.
 import ./branches { Branches }
-import ./forest { ReadCount, Repair }
+import ./forest { ReadCount, Write }
 import ./index { Index }
 import ./revision { Revision }
 import ./search { Choice }
@@ -87,7 +87,7 @@ pub fn Proposal.spend_allowance<E>(
 }
 
 // Returns the writes, in order.
-pub fn Proposal.finish(edit self) -> List<Repair> { @revision.finish() }
+pub fn Proposal.finish(edit self) -> List<Write> { @revision.finish() }
 
 // Returns the old and new members that are most like this one, closest first. It's offered as a
 // base to each of them, and to the whole copy that the closest depends on.

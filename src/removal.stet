@@ -1,6 +1,6 @@
 // Finds new bases for the orphans of a removal, which are the items that were deltas from the
 // removed one. It plans that item's family again, with all but the orphans pinned.
-import ./forest { Forest, Item, Node, Repair }
+import ./forest { Forest, Item, Node, Write }
 import ./options { Options }
 import ./planning { Measurement }
 import ./shortlist
@@ -14,7 +14,7 @@ pub fn find_repairs<E>(
   removed: Str,
   options: Options,
   measure: fn(Str, Str) -> Size fails E,
-) -> List<Repair> fails E {
+) -> List<Write> fails E {
   claim if succeeds {
     every repair in result { forest.is_based_on(repair.name, removed) }
   }
@@ -87,7 +87,7 @@ pub fn find_repairs<E>(
 
   chosen
     .filter(((index, _)) => not pinned.has(index))
-    .map(((index, storage)) => Repair { name: items[index].name, storage })
+    .map(((index, storage)) => Write { name: items[index].name, storage })
 }
 
 // Lookalikes all move to one base, and are repaired again when that goes. Callers often go through

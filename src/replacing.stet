@@ -1,7 +1,7 @@
 // Works out the writes that give an item new content. Its dependents' deltas only fit the old
 // content, so they're repaired first, just as for a removal. The item is then placed as an update's
 // new item is.
-import ./forest { Forest, Item, Repair }
+import ./forest { Forest, Item, Write }
 import ./index { Index }
 import ./ledger { Ledger }
 import ./options { Options }
@@ -27,7 +27,7 @@ pub fn find_writes<E>(
   options: Options,
   item: Item,
   measure: fn(Str, Str) -> Size fails E,
-) -> List<Repair> fails E {
+) -> List<Write> fails E {
   claim if succeeds { result.last()?.name == item.name }
   claim if succeeds {
     every repair in result[..result.size - 1] { forest.is_based_on(repair.name, item.name) }
@@ -51,9 +51,9 @@ fn place<E>(
   index: Index,
   options: Options,
   item: Item,
-  repairs: [Repair],
+  repairs: [Write],
   measure: fn(Str, Str) -> Size fails E,
-) -> Repair fails E {
+) -> Write fails E {
   claim if succeeds { result.name == item.name }
 
   var proposal = Proposal.new(Revision.after_repairs(forest, repairs, item, options), index)

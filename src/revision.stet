@@ -3,7 +3,7 @@
 part moves
 
 import ./branches { Branches }
-import ./forest { Delta, Forest, Item, Node, Repair, Storage }
+import ./forest { Delta, Forest, Item, Node, Storage, Write }
 import ./options { Options }
 import ./search { Choice }
 
@@ -59,7 +59,7 @@ pub fn Revision.new(
 // the one new member. The repairs aren't among this revision's writes.
 pub fn Revision.after_repairs(
   forest: Forest,
-  repairs: [Repair],
+  repairs: [Write],
   item: Item,
   options: Options,
 ) -> Revision {
@@ -215,7 +215,7 @@ fn Revision.write(edit self, member: Size) {
 }
 
 // Returns the writes, in order.
-pub fn Revision.finish(edit self) -> List<Repair> {
+pub fn Revision.finish(edit self) -> List<Write> {
   for at in 0..@new_count { @write(at) }
   @written.map(at => {
     storage: Storage = match @members[at].choice {
@@ -223,6 +223,6 @@ pub fn Revision.finish(edit self) -> List<Repair> {
       some(choice) => :delta(Delta { base: @members[choice.base].item.name, size: choice.size })
     }
 
-    Repair { name: @members[at].item.name, storage }
+    Write { name: @members[at].item.name, storage }
   })
 }

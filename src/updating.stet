@@ -1,7 +1,7 @@
 // Works out the writes that bring a live plan up to date. The search isn't proved, so all that it
 // asks and answers is checked here.
 import ./branches { Branches }
-import ./forest { Forest, Item, ReadCount, Repair }
+import ./forest { Forest, Item, ReadCount, Write }
 import ./index { Index }
 import ./ledger { Ledger }
 import ./options { Options }
@@ -59,7 +59,7 @@ pub fn find_writes<E>(
   options: Options,
   request: Request,
   measure: fn(Str, Str) -> Size fails E,
-) -> List<Repair> fails E {
+) -> List<Write> fails E {
   claim if succeeds { keeps_to_allowance(forest, result, request.allowance) }
 
   revision = Revision.new(forest, request.items, request.first_position, options)
@@ -79,7 +79,7 @@ pub fn find_writes<E>(
   writes
 }
 
-fn check_allowance(forest: Forest, writes: [Repair], allowance: Size) {
+fn check_allowance(forest: Forest, writes: [Write], allowance: Size) {
   claim keeps_to_allowance(forest, writes, allowance)
 
   if writes.count(write => forest.nodes.has(write.name)) > allowance {
@@ -100,7 +100,7 @@ fn check_allowance(forest: Forest, writes: [Repair], allowance: Size) {
 
 // No item is written twice, and no more old ones than the allowance. Each of those gets another
 // base, or becomes whole.
-pub spec fn keeps_to_allowance(forest: Forest, writes: [Repair], allowance: Size) -> Bool {
+pub spec fn keeps_to_allowance(forest: Forest, writes: [Write], allowance: Size) -> Bool {
   writes.all_distinct(write => write.name)
     and writes.count(write => forest.nodes.has(write.name)) <= allowance
     and every write in writes {

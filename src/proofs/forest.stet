@@ -1,7 +1,7 @@
 part of forest
 
 // A store is readable if it matches a forest, since every forest keeps the rules.
-proof fn stays_readable(before: Forest, now: Forest, made: [Repair]) {
+proof fn stays_readable(before: Forest, now: Forest, made: [Write]) {
   require now.max_depth == before.max_depth
   require every key: Text {
     now.storage(key) == storage_after(made, key, before.storage(key))
@@ -14,13 +14,7 @@ proof fn stays_readable(before: Forest, now: Forest, made: [Repair]) {
   }
 }
 
-proof fn rebuilds_within_depth(
-  before: Forest,
-  now: Forest,
-  made: [Repair],
-  name: Text,
-  steps: Int,
-) {
+proof fn rebuilds_within_depth(before: Forest, now: Forest, made: [Write], name: Text, steps: Int) {
   require every key: Text {
     now.storage(key) == storage_after(made, key, before.storage(key))
   }
