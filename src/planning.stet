@@ -1,7 +1,7 @@
 // Turns items and measurements into a forest.
 import ./forest { Delta, Forest, Item, Storage }
 import ./options { Options }
-import ./search { Choice, Member }
+import ./search { Choice, Vertex }
 import ./shortlist
 
 // A delta that's worth measuring: the one that turns `base` into `target`.
@@ -137,15 +137,15 @@ pub fn choose_storage(
     }
   }
 
-  var members = members_for(items, measurements, options)
-  for index in pinned { members[index].is_pinned = true }
-  for index, favor in favors { members[index].favor = favor }
+  var vertices = vertices_for(items, measurements, options)
+  for index in pinned { vertices[index].is_pinned = true }
+  for index, favor in favors { vertices[index].favor = favor }
 
   var chosen = List<(Size, Storage)>()
-  for decision in search.choose_bases(members, options.max_depth) {
-    offered = members[decision.member].choices
+  for decision in search.choose_bases(vertices, options.max_depth) {
+    offered = vertices[decision.vertex].choices
     if decision.choice is some(choice) and not offered.has(choice) {
-      panic("the search only picks from a member's choices")
+      panic("the search only picks from a vertex's choices")
     }
 
     storage: Storage = match decision.choice {
@@ -153,37 +153,37 @@ pub fn choose_storage(
       some(choice) => :delta(Delta { base: items[choice.base].name, size: choice.size })
     }
 
-    chosen.push((decision.member, storage))
+    chosen.push((decision.vertex, storage))
   }
 
   chosen
 }
 
-fn members_for(items: [Item], measurements: [Measurement], options: Options) -> List<Member>
+fn vertices_for(items: [Item], measurements: [Measurement], options: Options) -> List<Vertex>
     fails Problem {
   claim succeeds == can_be_planned(items, measurements)
   claim if succeeds { are_measured(result, items, measurements) }
 
   positions = index_items(items)
-  var members =
-    items.map(item => Member { size: item.size, weight: options.weight(item.reads, item.size) })
+  var vertices =
+    items.map(item => Vertex { size: item.size, weight: options.weight(item.reads, item.size) })
 
   for measured in measurements {
     base = positions.get(measured.base) else fail :unknown_name(measured.base)
     target = positions.get(measured.target) else fail :unknown_name(measured.target)
     if base != target and measured.size < items[target].size {
-      members[target].choices.push(Choice { base, size: measured.size })
+      vertices[target].choices.push(Choice { base, size: measured.size })
     }
   }
 
-  for edit member in members {
-    invariant are_measured(members, items, measurements)
+  for edit vertex in vertices {
+    invariant are_measured(vertices, items, measurements)
 
-    member.choices.sort_by(choice => (choice.base, choice.size))
-    member.choices.dedup_by(choice => choice.base)
+    vertex.choices.sort_by(choice => (choice.base, choice.size))
+    vertex.choices.dedup_by(choice => choice.base)
   }
 
-  members
+  vertices
 }
 
 spec fn can_be_listed(items: [Item]) -> Bool {
@@ -221,9 +221,9 @@ pub spec fn has_measurement(
   }
 }
 
-spec fn are_measured(members: [Member], items: [Item], measurements: [Measurement]) -> Bool {
-  members.size == items.size and every at, member in members {
-    every choice in member.choices {
+spec fn are_measured(vertices: [Vertex], items: [Item], measurements: [Measurement]) -> Bool {
+  vertices.size == items.size and every at, vertex in vertices {
+    every choice in vertex.choices {
       choice.base < items.size
         and has_measurement(measurements, items[choice.base].name, items[at].name, choice.size)
     }

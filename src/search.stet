@@ -1,47 +1,48 @@
-// Chooses a base for each member, so that the sum of stored size + weight * depth is small and no
+// Chooses a base for each vertex, so that the sum of stored size + weight * depth is small and no
 // depth is over the limit.
 //
 // Finding the smallest sum is NP-hard, so this is a local search. It starts with a few whole copies
-// that serve many members each, and then moves one subtree at a time. Depth is scarce, and a search
-// that spends it on the first small saving has none left for a large one. So at first it charges a
-// high toll for each step of each chain, and then it lowers the toll to nothing.
+// that serve many vertices each, and then grafts one subtree at a time. Depth is scarce, and a
+// search that spends it on the first small saving has none left for a large one. So at first it
+// charges a high toll for each step of each chain, and then it lowers the toll to nothing.
 
-// A way to store a member: as a delta of this size from the member at this index.
+// A way to store a vertex: as a delta of this size from the vertex at this index.
 pub data Choice { base: Size, size: Size }
 
-pub data Member {
+// An item, as the search sees it.
+pub data Vertex {
   size: Size,
-  // What each step of this member's chain costs, in bytes.
+  // What each step of this vertex's chain costs, in bytes.
   weight: Int,
-  // Each is smaller than the member. They're in order of base, and no two have the same one.
+  // Each is smaller than the vertex. They're in order of base, and no two have the same one.
   choices: List<Choice> = [],
-  // A pinned member keeps its only choice, or stays whole if it has none.
+  // A pinned vertex keeps its only choice, or stays whole if it has none.
   is_pinned: Bool = false,
-  // A star around this member is formed ahead of one that saves up to this many bytes more.
+  // A star around this vertex is formed ahead of one that saves up to this many bytes more.
   favor: Int = 0,
 }
 
-// A hub may have a choice for every other member, so this doesn't look at them all.
-fn Member.choice_from(self, base: Size) -> Choice? {
+// A hub may have a choice for every other vertex, so this doesn't look at them all.
+fn Vertex.choice_from(self, base: Size) -> Choice? {
   choice = try @choices.get(@choices.partition_point(each => each.base < base))
   if choice.base == base { choice } else { none }
 }
 
 // The choice is none for a whole copy.
-pub data Decision { member: Size, choice: Choice? }
+pub data Decision { vertex: Size, choice: Choice? }
 
 // The longest chains below two different children, counted from their parent. During a sweep these
 // may be too high, but they are never too low.
 type Heights { first: Int = 0, second: Int = 0 }
 
-// A member's place in the forest. The load is the weight of its subtree, with a toll for each
-// member.
+// A vertex's place in the forest. The load is the weight of its subtree, with a toll for each
+// vertex.
 type Place { choice: Choice?, load: i128 = 0, heights: Heights = Heights {} }
 
-type Search { members: [Member], max_depth: Size, places: List<Place>, toll: Int = 0 }
+type Search { vertices: [Vertex], max_depth: Size, places: List<Place>, toll: Int = 0 }
 
-// A move picks a member up, together with some of its ancestors and all that hangs from them. The
-// links between those ancestors are reversed, so that the member is on top. A Lift describes taking
+// A graft picks a vertex up, together with some of its ancestors and all that hangs from them. The
+// links between those ancestors are reversed, so that the vertex is on top. A Lift describes taking
 // one more ancestor than the Lift before it.
 type Lift {
   top: Size,
@@ -50,24 +51,24 @@ type Lift {
   // The load and the height of all that's picked up.
   load: i128,
   height: Int,
-  // How the cost would change, if the member then took no space and was at depth 0.
+  // How the cost would change, if the vertex then took no space and was at depth 0.
   change: i128,
 }
 
-type Move { lift: Size, choice: Choice?, change: i128 }
+type Graft { lift: Size, choice: Choice?, change: i128 }
 
-// Returns a decision for each member, with every base before the members that use it.
-pub fn choose_bases(members: [Member], max_depth: Size) -> List<Decision> {
-  require members.all(member => member.choices.map(choice => choice.base).is_sorted())
+// Returns a decision for each vertex, with every base before the vertices that use it.
+pub fn choose_bases(vertices: [Vertex], max_depth: Size) -> List<Decision> {
+  require vertices.all(vertex => vertex.choices.map(choice => choice.base).is_sorted())
 
-  places = members.map(member => Place {
-    choice: if member.is_pinned { member.choices.first() } else { none },
+  places = vertices.map(vertex => Place {
+    choice: if vertex.is_pinned { vertex.choices.first() } else { none },
   })
 
-  var search = Search { members, max_depth, places }
+  var search = Search { vertices, max_depth, places }
   search.form_stars()
 
-  search.toll = members.map(member => member.size).max() else 0
+  search.toll = vertices.map(vertex => vertex.size).max() else 0
   while search.toll > 0 {
     for _ in 0..3 {
       if not search.sweep() { break }
@@ -76,40 +77,40 @@ pub fn choose_bases(members: [Member], max_depth: Size) -> List<Decision> {
     search.toll /= 2
   }
 
-  // This ends, since each move lowers the cost by a whole number.
+  // This ends, since each graft lowers the cost by a whole number.
   while search.sweep() {}
 
   search.leaves_first()
     .reversed()
-    .map(member => Decision { member, choice: search.places[member].choice })
+    .map(vertex => Decision { vertex, choice: search.places[vertex].choice })
 }
 
 // A star is a whole copy with deltas directly from it. This forms the one that saves about the
-// most, and repeats. With a low depth limit, moving one subtree at a time would only make small
+// most, and repeats. With a low depth limit, grafting one subtree at a time would only make small
 // ones.
 fn Search.form_stars(edit self) {
   @recount()
-  var offers = List.filled(@members.size, List<(Size, Size)>())
-  for index, member in @members {
-    if member.is_pinned or @places[index].heights.first >= @max_depth { continue }
-    for choice in member.choices {
-      if not @members[choice.base].is_pinned { offers[choice.base].push((index, choice.size)) }
+  var offers = List.filled(@vertices.size, List<(Size, Size)>())
+  for index, vertex in @vertices {
+    if vertex.is_pinned or @places[index].heights.first >= @max_depth { continue }
+    for choice in vertex.choices {
+      if not @vertices[choice.base].is_pinned { offers[choice.base].push((index, choice.size)) }
     }
   }
 
-  var is_center = List.filled(@members.size, false)
-  merits = List.filled_by(@members.size, index => {
-    (@star_gain(index, offers[index], is_center) + @members[index].favor, index)
+  var is_center = List.filled(@vertices.size, false)
+  merits = List.filled_by(@vertices.size, index => {
+    (@star_gain(index, offers[index], is_center) + @vertices[index].favor, index)
   })
 
   var queue = Heap.of(merits, (a, b) => a > b)
   while queue.pop((a, b) => a > b) is some((old_merit, center)) {
-    if @members[center].is_pinned { continue }
+    if @vertices[center].is_pinned { continue }
     gain = @star_gain(center, offers[center], is_center)
     if gain <= 0 { continue }
 
     // A star that's nearly the best will do, or a hub could be weighed again after each other star.
-    merit = gain + @members[center].favor
+    merit = gain + @vertices[center].favor
     if merit < old_merit - old_merit / 64 {
       queue.push((merit, center), (a, b) => a > b)
       continue
@@ -130,7 +131,7 @@ fn Search.star_cost(self, index: Size) -> i128 {
 }
 
 fn Search.star_gain(self, center: Size, offers: [(Size, Size)], is_center: [Bool]) -> i128 {
-  var gain = @star_cost(center) - @members[center].size
+  var gain = @star_cost(center) - @vertices[center].size
   for (index, size) in offers {
     if not is_center[index] {
       gain += max(0, @star_cost(index) - size - @places[index].load)
@@ -140,15 +141,15 @@ fn Search.star_gain(self, center: Size, offers: [(Size, Size)], is_center: [Bool
   gain
 }
 
-// Gives each member the chance to make its best move, and returns whether any did.
+// Gives each vertex the chance to make its best graft, and returns whether any did.
 fn Search.sweep(edit self) -> Bool {
   @recount()
   var lifts = List<Lift>(), has_moved = false
-  for index, member in @members {
-    if member.is_pinned { continue }
+  for index, vertex in @vertices {
+    if vertex.is_pinned { continue }
     @list_lifts(index, edit lifts)
-    if @best_move(lifts) is some(move) {
-      @apply(move, lifts)
+    if @best_graft(lifts) is some(graft) {
+      @apply(graft, lifts)
       has_moved = true
     }
   }
@@ -156,24 +157,24 @@ fn Search.sweep(edit self) -> Bool {
   has_moved
 }
 
-fn Search.list_lifts(self, member: Size, edit lifts: List<Lift>) {
-  depth = @depth(member)
-  place = @places[member]
+fn Search.list_lifts(self, vertex: Size, edit lifts: List<Lift>) {
+  depth = @depth(vertex)
+  place = @places[vertex]
   lifts.clear()
   lifts.push(Lift {
-    top: member,
+    top: vertex,
     reversed: none,
     load: place.load,
     height: place.heights.first,
-    change: -place.load * depth - @stored_cost(member),
+    change: -place.load * depth - @stored_cost(vertex),
   })
 
   loop {
     steps = lifts.size
     below = lifts[steps - 1]
     top = (@places[below.top].choice else return).base
-    if @members[top].is_pinned { return }
-    reversed = @members[top].choice_from(below.top) else return
+    if @vertices[top].is_pinned { return }
+    reversed = @vertices[top].choice_from(below.top) else return
     height = max(below.height, steps + @height_without(top, below.top))
     if height > @max_depth { return }
 
@@ -185,16 +186,16 @@ fn Search.list_lifts(self, member: Size, edit lifts: List<Lift>) {
   }
 }
 
-// Returns the move that lowers the cost most, or none if no move lowers it.
-fn Search.best_move(self, lifts: [Lift]) -> Move? {
-  member = @members[lifts[0].top]
-  var best = Move { lift: 0, choice: none, change: 0 }
+// Returns the graft that lowers the cost most, or none if none does.
+fn Search.best_graft(self, lifts: [Lift]) -> Graft? {
+  vertex = @vertices[lifts[0].top]
+  var best = Graft { lift: 0, choice: none, change: 0 }
   for at, lift in lifts {
     change = lift.change + @whole_cost(lifts[0].top)
-    if change < best.change { best = Move { lift: at, choice: none, change } }
+    if change < best.change { best = Graft { lift: at, choice: none, change } }
   }
 
-  for choice in member.choices {
+  for choice in vertex.choices {
     depth = @depth(choice.base) + 1
     for at, lift in lifts {
       if depth + lift.height > @max_depth { break }
@@ -203,16 +204,16 @@ fn Search.best_move(self, lifts: [Lift]) -> Move? {
 
       // A base that's picked up too would make a cycle, and each later lift picks up more.
       if @is_within(choice.base, lift.top) { break }
-      best = Move { lift: at, choice, change }
+      best = Graft { lift: at, choice, change }
     }
   }
 
   if best.change < 0 { best } else { none }
 }
 
-fn Search.apply(edit self, move: Move, lifts: [Lift]) {
-  path = lifts[..=move.lift]
-  moved = path[move.lift]
+fn Search.apply(edit self, graft: Graft, lifts: [Lift]) {
+  path = lifts[..=graft.lift]
+  moved = path[graft.lift]
   var above = @places[moved.top].choice
   while above is some(choice) {
     @places[choice.base].load -= moved.load
@@ -234,7 +235,7 @@ fn Search.apply(edit self, move: Move, lifts: [Lift]) {
   }
 
   var child = path[0].top
-  @places[child].choice = move.choice
+  @places[child].choice = graft.choice
   @places[child].load = moved.load
   while @places[child].choice is some(choice) {
     @places[choice.base].load += moved.load
@@ -245,9 +246,9 @@ fn Search.apply(edit self, move: Move, lifts: [Lift]) {
 
 // Works out every load and height exactly.
 fn Search.recount(edit self) {
-  for index, member in @members {
-    // A toll on pinned members would push the subtrees that hold them out of their stars.
-    @places[index].load = member.weight + if member.is_pinned { 0 } else { @toll }
+  for index, vertex in @vertices {
+    // A toll on pinned vertices would push the subtrees that hold them out of their stars.
+    @places[index].load = vertex.weight + if vertex.is_pinned { 0 } else { @toll }
     @places[index].heights = Heights {}
   }
 
@@ -259,7 +260,7 @@ fn Search.recount(edit self) {
   }
 }
 
-// Lists the members so that each comes before its base.
+// Lists the vertices so that each comes before its base.
 fn Search.leaves_first(self) -> List<Size> {
   var waiting_for = List.filled(@places.size, 0), order = List<Size>()
   for place in @places {
@@ -284,7 +285,7 @@ fn Search.stored_cost(self, index: Size) -> Int {
 }
 
 // A whole copy pays the same toll as a chain of one step, or a high toll would break up the stars.
-fn Search.whole_cost(self, index: Size) -> Int { @members[index].size + @toll }
+fn Search.whole_cost(self, index: Size) -> Int { @vertices[index].size + @toll }
 
 fn Search.depth(self, index: Size) -> Int {
   var depth = 0, at = index
