@@ -35,7 +35,7 @@ pub fn Branches.load_below(self, name: Str) -> i128 { @forks.get(name)?.load els
 
 // Whether an item's descendants would have room if it were at this depth. It leaves out the
 // branches of the dependents that `is_left_out` picks.
-pub fn Branches.have_room(self, name: Str, depth: Int, is_left_out: fn(Str) -> Bool) -> Bool {
+pub fn Branches.descendants_fit(self, name: Str, depth: Int, is_left_out: fn(Str) -> Bool) -> Bool {
   fork = @forks.get(name) else return true
   for (deepest, dependent) in fork.by_deepest.iter() {
     if deepest > depth { break }

@@ -70,7 +70,7 @@ test "branches that are kept up to date agree with a walk through the descendant
 
       left_out: Text? = if rng.chance(0.5) { copy below.first() } else { none }
       for depth in 0..=limits.max_depth {
-        expect branches.have_room(top, depth, name => name == left_out)
+        expect branches.descendants_fit(top, depth, name => name == left_out)
           == plain_room(forest, top, depth, left_out)
       }
     }

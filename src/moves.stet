@@ -90,7 +90,7 @@ fn Revision.best_move(self, at: Size) -> Move? {
     }
   }
 
-  copy moves.min_by(move => move.change + @toll(move.steps[move.steps.size - 1]))
+  copy moves.min_by(move => move.change + @sinking_penalty(move.steps[move.steps.size - 1]))
 }
 
 // A dependent that would be pushed too deep can move to the same base first. Returns none if one of
@@ -107,14 +107,15 @@ fn Revision.steps_to_make_way(self, at: Size, choice: Choice) -> List<Step>? {
     steps.push(Step { member: below, choice: other })
   }
 
-  // The order of dependents depends on how the forest was built, which a saved plan doesn't keep.
+  // Dependents are in the order that they were fetched or moved in, which may be that of the
+  // counts. The writes should follow the caller's order of items instead.
   steps.sorted_by(step => @members[step.member].position)
 }
 
 // If the newest draft is always whole, and the one before always takes it as a base, the older ones
 // sink until they reach the depth limit, and the draft above them has to stay whole. So an old
 // whole copy prefers any other base, unless that takes this many more bytes.
-fn Revision.toll(self, step: Step) -> Int {
+fn Revision.sinking_penalty(self, step: Step) -> Int {
   base = (step.choice else return 0).base
   member = @members[step.member]
   is_old_whole = not @is_new(step.member) and member.choice is none
@@ -178,7 +179,7 @@ fn Revision.has_room(self, step: Step, depth: Int, earlier: [Step]) -> Bool {
   while waiting.pop() is some((at, new_depth)) {
     name = @members[at].item.name
     if @branches is some(branches)
-        and not branches.have_room(name, new_depth, below => @by_name.has(below)) {
+        and not branches.descendants_fit(name, new_depth, below => @by_name.has(below)) {
       return false
     }
 

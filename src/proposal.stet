@@ -6,6 +6,17 @@ import ./index { Index }
 import ./revision { Revision }
 import ./search { Choice }
 
+// A target has `candidates` places, each for one base that's measured. A share of 4 is a quarter of
+// them. These go to its closest matches, and to the ancestors of the best of those.
+const closest_share = 4
+const ancestor_share = 3
+
+// In a batch, an item keeps this share of its places for the items that follow it.
+const later_share = 4
+
+// An old item gives only this share to offers, so that they're spread over more targets.
+const offer_share = 2
+
 // A member that might be a good base for another.
 type Offer { base: Size, target: Size }
 
@@ -30,9 +41,7 @@ pub fn Proposal.place_new_items<E>(edit self, measure: fn(Str, Str) -> Size fail
   // Each item is placed much as it would be in a call of its own, after the ones before it.
   for at in 0..count {
     matches = @find_matches(at)
-
-    // A few places are kept for the items that follow.
-    kept = if at < count - 1 { candidates / 4 } else { 0 }
+    kept = if at < count - 1 { candidates / later_share } else { 0 }
     measure_bases(edit @revision, at, matches, candidates - kept, measure)
     @revision.place(at)
     @placed.add(@revision.members[at].item)
@@ -62,16 +71,16 @@ pub fn Proposal.spend_allowance<E>(
 
   var counted = Map<Size, List<Size>>()
   for count in counts {
-    at = @revision.load(count.name)
+    at = @revision.fetch(count.name)
     @revision.set_reads(at, count.reads)
     counted[at] = @find_matches(at)
   }
 
-  // Offers get only half of a target's places, so that they're spread over more targets.
+  offer_places = candidates.ceil_div(offer_share)
   var budget = i128(candidates) * allowance, targets = Set.of(counted.keys())
   for offer in best_first(@revision, @offers.filter(offer => not @revision.is_new(offer.target))) {
     if budget == 0 { break }
-    if measure_pair(edit @revision, offer.base, offer.target, candidates.ceil_div(2), measure) {
+    if measure_pair(edit @revision, offer.base, offer.target, offer_places, measure) {
       budget -= 1
       targets.add(offer.target)
     }
@@ -94,7 +103,7 @@ pub fn Proposal.finish(edit self) -> List<Write> { @revision.finish() }
 fn Proposal.find_matches(edit self, at: Size) -> List<Size> {
   (item, reach) = (@revision.members[at].item, @revision.options.candidates)
   names = @index.related(item, reach) + @placed.related(item, reach)
-  found = names.map(name => @revision.load(name))
+  found = names.map(name => @revision.fetch(name))
   var ranked = found.map(each => {
     other = @revision.members[each]
 
@@ -152,7 +161,7 @@ fn measure_bases<E>(
 
   // These are measured however deep they are, since they show how large one step of a history is.
   bases = matches.filter(base => not revision.is_within(base, target))
-  for base in bases.first_items(options.candidates.ceil_div(4)) {
+  for base in bases.first_items(options.candidates.ceil_div(closest_share)) {
     measure_pair(edit revision, base, target, places, measure)
   }
 
@@ -178,8 +187,8 @@ fn likely_ancestors(revision: Revision, target: Size) -> List<Size> {
   }
 
   costs.sort_by(((cost, _)) => cost)
-  best = costs.first_items(revision.options.candidates.ceil_div(3)).map(((_, base)) => base)
-  best + [way[way.size - 1]]
+  places = revision.options.candidates.ceil_div(ancestor_share)
+  costs.first_items(places).map(((_, base)) => base) + [way[way.size - 1]]
 }
 
 // Returns false, and does nothing, if the pair's size is known or the target has no places left.

@@ -68,7 +68,7 @@ pub fn Revision.after_repairs(
 
   // Each orphan comes after any that's its base, so none is taken from the forest as it was.
   for repair in repairs {
-    if repair.storage.base() is some(base) { _ = revision.load(base) }
+    if repair.storage.base() is some(base) { _ = revision.fetch(base) }
     revision.add_old(forest.nodes[repair.name], repair.storage)
   }
 
@@ -86,7 +86,7 @@ fn Revision.add_new(edit self, item: Item, position: Size) {
 }
 
 // Returns an item's place among the members. An old one is added if need be, with its ancestors.
-pub fn Revision.load(edit self, name: Str) -> Size {
+pub fn Revision.fetch(edit self, name: Str) -> Size {
   var missing = List<Text>(), next: Str? = name
   while next is some(each) and not @by_name.has(each) {
     missing.push(each)
