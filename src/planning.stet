@@ -102,7 +102,7 @@ pub fn grow_forest(items: [Item], measurements: [Measurement], options: Options)
   }
 
   var forest = Forest.new(options.max_depth), is_placed = List.filled(items.size, false)
-  chosen = choose_storage(items, measurements, Set(), Map(), options)
+  chosen = choose_storage(items, vertices_for(items, measurements, options), options.max_depth)
   for at, (index, storage) in chosen {
     invariant forest.max_depth == options.max_depth and forest.nodes.size == at
     invariant every i in 0..items.size {
@@ -120,29 +120,14 @@ pub fn grow_forest(items: [Item], measurements: [Measurement], options: Options)
   forest
 }
 
-// Returns each item's index and how to store it, with every base before the items that use it. A
-// pinned item keeps its only measured delta, or stays whole if it has none. A favored item is
-// preferred as a whole copy, by that many bytes.
-pub fn choose_storage(
-  items: [Item],
-  measurements: [Measurement],
-  pinned: Set<Size>,
-  favors: Map<Size, Int>,
-  options: Options,
-) -> List<(Size, Storage)> fails Problem {
-  claim succeeds == can_be_planned(items, measurements)
-  claim if succeeds {
-    every (index, storage) in result {
-      index < items.size and is_measured(storage, items[index].name, measurements)
-    }
+// Returns each item's index and how to store it, with every base before the items that use it.
+pub fn choose_storage(items: [Item], vertices: [Vertex], max_depth: Size) -> List<(Size, Storage)> {
+  claim every (index, storage) in result {
+    index < vertices.size and is_offered(storage, vertices[index], items)
   }
 
-  var vertices = vertices_for(items, measurements, options)
-  for index in pinned { vertices[index].is_pinned = true }
-  for index, favor in favors { vertices[index].favor = favor }
-
   var chosen = List<(Size, Storage)>()
-  for decision in search.choose_bases(vertices, options.max_depth) {
+  for decision in search.choose_bases(vertices, max_depth) {
     offered = vertices[decision.vertex].choices
     if decision.choice is some(choice) and not offered.has(choice) {
       panic("the search only picks from a vertex's choices")
@@ -159,7 +144,8 @@ pub fn choose_storage(
   chosen
 }
 
-fn vertices_for(items: [Item], measurements: [Measurement], options: Options) -> List<Vertex>
+// Returns a vertex for each item, whose choices are the measured deltas that are of any use.
+pub fn vertices_for(items: [Item], measurements: [Measurement], options: Options) -> List<Vertex>
     fails Problem {
   claim succeeds == can_be_planned(items, measurements)
   claim if succeeds { are_measured(result, items, measurements) }
@@ -221,7 +207,15 @@ pub spec fn has_measurement(
   }
 }
 
-spec fn are_measured(vertices: [Vertex], items: [Item], measurements: [Measurement]) -> Bool {
+// If the vertex is stored as a delta, that's one of its choices.
+pub spec fn is_offered(storage: Storage, vertex: Vertex, items: [Item]) -> Bool {
+  :delta(delta) = storage else return true
+  any choice in vertex.choices {
+    choice.base < items.size and items[choice.base].name == delta.base and choice.size == delta.size
+  }
+}
+
+pub spec fn are_measured(vertices: [Vertex], items: [Item], measurements: [Measurement]) -> Bool {
   vertices.size == items.size and every at, vertex in vertices {
     every choice in vertex.choices {
       choice.base < items.size

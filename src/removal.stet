@@ -81,11 +81,13 @@ pub fn find_repairs<E>(
     }
   }
 
-  chosen = planning.choose_storage(items, measurements, pinned, favors, options) catch problem {
+  var vertices = planning.vertices_for(items, measurements, options) catch problem {
     panic("a part of a plan can always be planned: {problem}")
   }
 
-  chosen
+  for index in pinned { vertices[index].is_pinned = true }
+  for index, favor in favors { vertices[index].favor = favor }
+  planning.choose_storage(items, vertices, options.max_depth)
     .filter(((index, _)) => not pinned.has(index))
     .map(((index, storage)) => Write { name: items[index].name, storage })
 }
@@ -139,7 +141,7 @@ fn bases_to_measure(
 }
 
 // The budget has been kept so far, and nothing has been measured for the items from `next` on. The
-// names can't repeat, but that's only known once `choose_storage` has taken them.
+// names can't repeat, but that's only known once `vertices_for` has taken them.
 spec fn is_on_budget(items: [Item], next: Int, options: Options) -> Bool {
   if items.all_distinct(item => item.name) {
     planning.kept_to_budget(options) and every later, item in items {
