@@ -19,7 +19,7 @@ pub data Vertex {
   // A pinned vertex keeps its only choice, or stays whole if it has none.
   is_pinned: Bool = false,
   // A star around this vertex is formed ahead of one that saves up to this many bytes more.
-  favor: Int = 0,
+  head_start: Int = 0,
 }
 
 // A hub may have a choice for every other vertex, so this doesn't look at them all.
@@ -100,7 +100,7 @@ fn Search.form_stars(edit self) {
 
   var is_center = List.filled(@vertices.size, false)
   merits = List.filled_by(@vertices.size, index => {
-    (@star_gain(index, offers[index], is_center) + @vertices[index].favor, index)
+    (@star_gain(index, offers[index], is_center) + @vertices[index].head_start, index)
   })
 
   var queue = Heap.of(merits, (a, b) => a > b)
@@ -110,7 +110,7 @@ fn Search.form_stars(edit self) {
     if gain <= 0 { continue }
 
     // A star that's nearly the best will do, or a hub could be weighed again after each other star.
-    merit = gain + @vertices[center].favor
+    merit = gain + @vertices[center].head_start
     if merit < old_merit - old_merit / 64 {
       queue.push((merit, center), (a, b) => a > b)
       continue
