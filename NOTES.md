@@ -55,9 +55,7 @@
 - With more than 8 orphans, those in the middle third of my order are preferred as the new base,
   unless one has more reads than the removed item. Each is then measured against at most half of the
   orphans and ancestors, or 8 if that's more, however high `candidates` is.
-- A removal may free a negative number of bytes, and may make the chains of an orphan and its
-  descendants longer, within the depth limit. So a popular item further down may end up so deep
-  that its reads cost more than its difference saves.
+- A removal may free a negative number of bytes.
 - An update may also measure an item against the ancestors of its closest match, and that match's
   whole copy against the item, whatever their sketches say.
 - To leave depth for later items, an update may store a new item whole. For the same reason, an old
