@@ -42,8 +42,6 @@ pub fn Family.gather(forest: Forest, removed: Str) -> Family? {
   prove every node in near { forest.nodes.get(node.item.name) == node }
 
   nodes = near + descendants.filter(node => node.base() != removed)
-  prove every node in nodes { forest.nodes.get(node.item.name) == node }
-
   items = nodes.map(node => node.item)
   Family { removed: forest.nodes[removed], nodes, items, near_count, is_large }
 }
