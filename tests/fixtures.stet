@@ -49,6 +49,8 @@ pub fn star_of(items: [Item], delta_size: Size, options: Options = Options {}) -
 
 // Each link in a list such as "ab ac" makes its second item a delta from its first.
 pub fn tree_of(items: [Item], links: Str, delta_size: Size, options: Options = Options {}) -> Plan {
+  require links.words().all(link => link.size == 2 and link.is_ascii())
+
   linked(items, links.words().map(link => (link[..1], link[1..])), delta_size, options)
 }
 
